@@ -1,0 +1,19 @@
+# Notes
+
+## Open questions about the spec
+- **Does "only the blanks needed" mean a full last gathering?** The spec leaves a thinner one to the
+  builder. Here the last gathering has as many sheets as the others until the binder asks for a thin
+  one, and the screen says how many blanks that would save.
+- **Are sheets nested before or after folding?** After: each is folded by itself, and then they're
+  put one inside another. Folding a pile of quarto or octavo sheets at once gives another order, so
+  the screen and the saved text say which is meant.
+
+## Rules that must always hold
+1. Sheets that I fold and nest exactly as shown read 1, 2, 3… with every page upright.
+2. Every page is printed once: none is missing and none is doubled.
+3. Whenever I can see a sheet, I can see which way it turns over, and turning it that way puts the
+   right page behind every page.
+4. I get no more blanks than it takes to fill the last gathering, and I'm shown where they fall.
+5. Jumping to a page shows the sheet that it's on, and tells me truly what's on its back.
+6. The saved text has every sheet just as the screen shows it, and saving never costs me a file that
+   I didn't agree to replace.
