@@ -2,6 +2,7 @@
 //
 // This knows a scheme's size and its folds, and nothing about where its pages go. Keep it that way,
 // or a slip in a layout could hide from the proofs.
+import ./book { Sheet }
 import ./scheme { Fold, Head, Panel, Scheme }
 
 // Where one panel is, in a sheet that lies partly folded on the bench.
@@ -98,4 +99,15 @@ pub spec fn lands_on(folding: Scheme, number: Int, moving: Panel, still: Panel) 
     and lower.layer == upper.layer - 1
     and lower.faces_up
     and not upper.faces_up
+}
+
+// Counts the pages that a reader passes on the way to this panel: all of the earlier gatherings, the
+// first half of each sheet around this one, and past this sheet's middle, all of those inside it.
+pub spec fn place_in_bound_book(sheet: Sheet, panel: Panel) -> Int {
+  whole = sheet.folding.pages_per_sheet
+  own = place_in_folded_sheet(sheet.folding, panel)
+  earlier = (sheet.index - sheet.outer_sheets) * whole
+  around = sheet.outer_sheets * whole / 2
+  inside = if 2 * own > whole { sheet.inner_sheets * whole } else { 0 }
+  earlier + around + inside + own
 }

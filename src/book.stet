@@ -1,0 +1,161 @@
+// A book's sheets and gatherings, and which of its pages go on each.
+//
+// Sheets and gatherings are indexed from 0, and pages are numbered from 1, as they're printed.
+import ./paper
+import ./scheme { Panel, Scheme }
+
+// The spec sets no upper limit. A Size's keeps the arithmetic in range.
+pub type Count = Size where it >= 1
+
+// What the binder chooses. Everything else follows from it.
+pub data Book {
+  pages: Count,
+  folding: Scheme,
+  sheets_per_gathering: Count,
+  // Leave out the last gathering's spare sheets, in place of filling them with blanks.
+  has_thin_end: Bool = false,
+}
+
+// A sheet, and its place in the nest that makes up its gathering.
+pub data Sheet {
+  folding: Scheme,
+  index: Int,
+  gathering: Int,
+  // How many sheets of the gathering are wrapped around this one, and how many are inside it.
+  outer_sheets: Int,
+  inner_sheets: Int,
+}
+
+pub data Place { sheet: Int, panel: Panel }
+
+pub fn Book.sheet_count(self) -> Int {
+  // Every page has room, and there's not one sheet or gathering more than that takes.
+  claim result * @folding.pages_per_sheet >= @pages
+  claim if @has_thin_end { (result - 1) * @folding.pages_per_sheet < @pages }
+  claim if not @has_thin_end {
+    result % @sheets_per_gathering == 0
+      and (result - @sheets_per_gathering) * @folding.pages_per_sheet < @pages
+  }
+
+  needed = @pages.ceil_div(@folding.pages_per_sheet)
+  if @has_thin_end { needed } else { needed.round_up(@sheets_per_gathering) }
+}
+
+pub fn Book.gathering_count(self) -> Int { @sheet_count().ceil_div(@sheets_per_gathering) }
+
+// Blanks follow the last of the binder's pages, and are numbered on from it.
+pub fn Book.last_page(self) -> Int { @sheet_count() * @folding.pages_per_sheet }
+pub fn Book.blank_count(self) -> Int { @last_page() - @pages }
+pub fn Book.is_blank(self, page: Int) -> Bool { page > @pages }
+
+pub fn Book.has(self, place: Place) -> Bool {
+  0 <= place.sheet < @sheet_count() and @folding.has(place.panel)
+}
+
+pub fn Book.sheet(self, index: Int) -> Sheet {
+  require 0 <= index < @sheet_count()
+  claim result.folding == @folding and result.index == index
+  claim 0 <= result.outer_sheets and 0 <= result.inner_sheets
+  claim result.first_in_gathering() == result.gathering * @sheets_per_gathering
+  claim result.gathering_size()
+    == min(@sheets_per_gathering, @sheet_count() - result.first_in_gathering())
+
+  outer_sheets = index % @sheets_per_gathering
+  size = min(@sheets_per_gathering, @sheet_count() - (index - outer_sheets))
+  Sheet {
+    folding: @folding,
+    index,
+    gathering: index / @sheets_per_gathering,
+    outer_sheets,
+    inner_sheets: size - 1 - outer_sheets,
+  }
+}
+
+pub fn Sheet.first_in_gathering(self) -> Int { @index - @outer_sheets }
+pub fn Sheet.gathering_size(self) -> Int { @outer_sheets + 1 + @inner_sheets }
+
+pub fn Sheet.gathering_pages(self) -> (Int, Int) {
+  before = @first_in_gathering() * @folding.pages_per_sheet
+  (before + 1, before + @gathering_size() * @folding.pages_per_sheet)
+}
+
+// Returns the book's number for what would be page `own_page` if this sheet were bound alone. The
+// first half of a sheet counts in from the front of the gathering, and the rest from its back.
+pub fn Sheet.book_page(self, own_page: Int) -> Int {
+  (first, last) = @gathering_pages()
+  half = @folding.pages_per_sheet / 2
+  if own_page <= half {
+    first + @outer_sheets * half + (own_page - 1)
+  } else {
+    last - @outer_sheets * half - (@folding.pages_per_sheet - own_page)
+  }
+}
+
+pub fn Sheet.page_at(self, panel: Panel) -> Int {
+  require @folding.has(panel)
+  claim result == paper.place_in_bound_book(self, panel)
+
+  @book_page(@folding.page_at(panel))
+}
+
+pub fn Book.page_at(self, place: Place) -> Int {
+  require @has(place)
+  claim 1 <= result <= @last_page()
+
+  @sheet(place.sheet).page_at(place.panel)
+}
+
+pub fn Book.locate(self, page: Int) -> Place {
+  require 1 <= page <= @last_page()
+  claim @has(result) and @page_at(result) == page
+
+  // If sheets weren't nested the page would be on this one, which is at least in its gathering.
+  neighbor = @sheet((page - 1) / @folding.pages_per_sheet)
+  (first, last) = neighbor.gathering_pages()
+  half = @folding.pages_per_sheet / 2
+  from_front = page - first
+  from_back = last - page
+  (outer_sheets, own_page) = if from_front < from_back {
+    (from_front / half, 1 + from_front % half)
+  } else {
+    (from_back / half, @folding.pages_per_sheet - from_back % half)
+  }
+
+  Place { sheet: neighbor.first_in_gathering() + outer_sheets, panel: @folding.panel_of(own_page) }
+}
+
+pub fn Book.behind(self, place: Place) -> Place {
+  require @has(place)
+
+  // A leaf has an odd page on one side and the next page on the other.
+  claim @has(result)
+  claim @page_at(result) == @page_at(place) + if @page_at(place) % 2 == 1 { 1 } else { -1 }
+
+  Place { sheet: place.sheet, panel: @folding.behind(place.panel) }
+}
+
+pub proof fn no_page_is_printed_twice(book: Book, a: Place, b: Place) {
+  require book.has(a), book.has(b), a != b
+  claim book.page_at(a) != book.page_at(b)
+}
+
+spec fn has_blank(book: Book, sheet: Sheet) -> Bool {
+  any own_page in 1..=book.folding.pages_per_sheet { sheet.book_page(own_page) > book.pages }
+}
+
+// Returns the first and the last of the sheets that have blanks, or none if there are no blanks.
+pub fn Book.sheets_with_blanks(self) -> (Int, Int)? {
+  claim (result is none) == (@blank_count() == 0)
+  claim if result is some((first, last)) {
+    every index in 0..@sheet_count() {
+      (first <= index <= last) == has_blank(self, @sheet(index))
+    }
+  }
+
+  if @blank_count() == 0 { return none }
+
+  // Blanks fill the last gathering from its back, half a sheet at a time, working inward.
+  innermost = @sheet(@sheet_count() - 1)
+  reached = min(@blank_count().ceil_div(@folding.pages_per_sheet / 2), innermost.gathering_size())
+  (innermost.first_in_gathering(), innermost.first_in_gathering() + reached - 1)
+}

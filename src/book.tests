@@ -1,0 +1,54 @@
+// Returns the pages on one side of a sheet, a row at a time.
+fn Book.side(self, sheet: Int, side: scheme.Side) -> List<Int> {
+  var pages = List<Int>()
+  for row in 0..@folding.rows {
+    for column in 0..@folding.columns {
+      pages.push(@page_at(Place { sheet, panel: Panel { side, column, row } }))
+    }
+  }
+
+  pages
+}
+
+test "four folios nest as in any stapled booklet" {
+  book = Book { pages: 16, folding: :folio, sheets_per_gathering: 4 }
+  expect [0, 1, 2, 3].flat_map(sheet => book.side(sheet, :front)) == [16, 1, 14, 3, 12, 5, 10, 7]
+  expect [0, 1, 2, 3].flat_map(sheet => book.side(sheet, :back)) == [2, 15, 4, 13, 6, 11, 8, 9]
+}
+
+test "a quarto in eights, and the gathering after it" {
+  book = Book { pages: 32, folding: :quarto, sheets_per_gathering: 2 }
+  expect book.side(0, :front) == [13, 4, 16, 1] and book.side(0, :back) == [3, 14, 2, 15]
+  expect book.side(1, :front) == [9, 8, 12, 5] and book.side(1, :back) == [7, 10, 6, 11]
+  expect book.side(2, :front) == [29, 20, 32, 17]
+}
+
+test "blanks fill the last gathering, and a thin one needs fewer" {
+  full = Book { pages: 35, folding: :quarto, sheets_per_gathering: 4 }
+  expect (full.gathering_count(), full.sheet_count(), full.blank_count()) == (2, 8, 29)
+  expect full.sheets_with_blanks() == (4, 7)
+
+  thin = Book { ..full, has_thin_end: true }
+  expect (thin.gathering_count(), thin.sheet_count(), thin.blank_count()) == (2, 5, 5)
+  expect thin.sheets_with_blanks() == (4, 4) and thin.side(4, :front) == [37, 36, 40, 33]
+}
+
+test "pages that fill their gatherings get no blanks" {
+  book = Book { pages: 96, folding: each(Scheme.all), sheets_per_gathering: each(1, 2, 3) }
+  expect book.blank_count() == 0 and book.sheets_with_blanks() is none
+}
+
+test "the ends of the largest and the smallest books can be found" {
+  book = Book {
+    pages: each(1, Size.largest()),
+    folding: each(Scheme.all),
+    sheets_per_gathering: each(1, 3, Size.largest() - 1, Size.largest()),
+    has_thin_end: each(false, true),
+  }
+
+  for page in [1, Int(book.pages), book.last_page()] {
+    expect book.page_at(book.locate(page)) == page
+  }
+
+  expect (book.sheets_with_blanks() is none) == (book.last_page() == book.pages)
+}
