@@ -147,9 +147,7 @@ spec fn has_blank(book: Book, sheet: Sheet) -> Bool {
 pub fn Book.sheets_with_blanks(self) -> (Int, Int)? {
   claim (result is none) == (@blank_count() == 0)
   claim if result is some((first, last)) {
-    every index in 0..@sheet_count() {
-      (first <= index <= last) == has_blank(self, @sheet(index))
-    }
+    every index in 0..@sheet_count() { (first <= index <= last) == has_blank(self, @sheet(index)) }
   }
 
   if @blank_count() == 0 { return none }

@@ -85,7 +85,8 @@ pub spec fn are_back_to_back(folding: Scheme, a: Panel, b: Panel) -> Bool {
   a.side != b.side and are_stacked(folding, 0, a, b)
 }
 
-// Of two panels that are next to each other: this fold is the one that bends the paper between them.
+// Of two panels that are next to each other: this fold is the one that bends the paper between
+// them.
 pub spec fn is_creased_by(folding: Scheme, number: Int, a: Panel, b: Panel) -> Bool {
   are_stacked(folding, number, a, b) and not are_stacked(folding, number - 1, a, b)
 }
@@ -101,8 +102,9 @@ pub spec fn lands_on(folding: Scheme, number: Int, moving: Panel, still: Panel) 
     and not upper.faces_up
 }
 
-// Counts the pages that a reader passes on the way to this panel: all of the earlier gatherings, the
-// first half of each sheet around this one, and past this sheet's middle, all of those inside it.
+// Counts the pages that a reader passes on the way to this panel: all of the earlier gatherings,
+// the first half of each sheet around this one, and past this sheet's middle, all of those inside
+// it.
 pub spec fn place_in_bound_book(sheet: Sheet, panel: Panel) -> Int {
   whole = sheet.folding.pages_per_sheet
   own = place_in_folded_sheet(sheet.folding, panel)

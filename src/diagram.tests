@@ -1,0 +1,45 @@
+fn picture(layout: Book, sheet: Int) -> List<Text> {
+  frame = draw(layout, layout.sheet(sheet), smallest_panel(layout))
+  frame.text().lines().map(line => copy line)
+}
+
+test "an octavo with two blanks" {
+  expect picture(Book { pages: 14, folding: :octavo, sheets_per_gathering: 1 }, 0) == [
+    "           FRONT                               BACK",
+    " ●────(3)───(1)───(3)────┐           ┌────(3)───(1)───(3)────●",
+    " │     ╎     ╎     ╎     │           │     ╎     ╎     ╎     │",
+    " │  5  ╎ 12  ╎  9  ╎  8  │           │  7  ╎ 10  ╎ 11  ╎  6  │",
+    " │  ↓  ╎  ↓  ╎  ↓  ╎  ↓  │ turn over │  ↓  ╎  ↓  ╎  ↓  ╎  ↓  │",
+    "(2)╌╌╌╌┼╌╌╌╌╌┼╌╌╌╌╌┼╌╌╌╌╌│ ════════▶ │╌╌╌╌╌┼╌╌╌╌╌┼╌╌╌╌╌┼╌╌╌╌(2)",
+    " │  ↑  ╎  ↑  ╎  ↑  ╎  ↑  │ sideways  │  ↑  ╎  ↑  ╎  ↑  ╎  ↑  │",
+    " │  4  ╎ 13  ╎ 16  ╎  1  │           │  2  ╎ 15  ╎ 14  ╎  3  │",
+    " │     ╎     ╎blank╎     │           │     ╎blank╎     ╎     │",
+    " └───────────────────────┘           └───────────────────────┘",
+  ]
+}
+
+test "panels widen for long page numbers" {
+  expect picture(Book { pages: 100_000, folding: :folio, sheets_per_gathering: 25_000 }, 0) == [
+    "        FRONT                         BACK",
+    " ●───────(1)───────┐           ┌───────(1)───────●",
+    " │   ↑    ╎   ↑    │ turn over │   ↑    ╎   ↑    │",
+    " │ 100000 ╎   1    │ ════════▶ │   2    ╎ 99999  │",
+    " │        ╎        │ sideways  │        ╎        │",
+    " └─────────────────┘           └─────────────────┘",
+  ]
+}
+
+test "a sheet is refused only if its smallest drawing has no room" (
+  layout: Book,
+  columns: u8,
+  rows: u8,
+) {
+  smallest = smallest_panel(layout)
+  has_room = total_width(layout.folding, smallest) <= columns
+    and total_height(layout.folding, smallest) <= rows
+  panel = fit(layout, Size(columns), Size(rows))
+  expect (panel is not none) == has_room
+  if panel is some(size) {
+    expect size.width >= smallest.width and size.height >= smallest.height
+  }
+}
