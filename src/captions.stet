@@ -1,0 +1,90 @@
+// The words that go with a sheet's drawing. The screen and the saved text share them.
+import extra/tui { Run, Style }
+import ./book { Book, Sheet }
+import ./diagram { corner_mark }
+import ./scheme { Fold }
+
+const label_width = 7
+
+pub fn book_title(layout: Book) -> Text {
+  nesting = "{layout.sheets_per_gathering.with_noun("sheet")} to a gathering"
+  title = "{layout.pages.with_noun("page")} · {layout.folding.name} · {nesting}"
+  last_size = layout.sheet(layout.sheet_count() - 1).gathering_size()
+  if last_size < layout.sheets_per_gathering { "{title}, {last_size} in the last" } else { title }
+}
+
+pub fn sheet_title(layout: Book, sheet: Sheet) -> Text {
+  (first, last) = sheet.gathering_pages()
+  number = "Sheet {sheet.index + 1} of {layout.sheet_count()}"
+  gathering = "gathering {sheet.gathering + 1} of {layout.gathering_count()}"
+  title = "{number} · {gathering} ({span("page", first, last)})"
+  match (sheet.outer_sheets, sheet.inner_sheets) {
+    (0, 0) => title
+    (0, _) => "{title} · outermost"
+    (_, 0) => "{title} · innermost"
+    (outer, _) => "{title} · inside {outer.with_noun("other")}"
+  }
+}
+
+// Returns a line for each thing to do with this sheet, in order.
+pub fn steps(sheet: Sheet) -> List<List<Run>> {
+  turn = "sideways, like a book's page. The top edge stays on top; {corner_mark} goes right."
+  start = "this sheet by itself, from BACK up with {corner_mark} at the top right:"
+  var lines = List<List<Run>>()
+  lines.push(labeled("Turn", diagram.turn_style, turn))
+  lines.push(labeled("Fold", diagram.fold_style, start))
+  for number in 1..=sheet.folding.fold_count {
+    lines.push(
+      labeled("  {diagram.fold_label(number)}", diagram.fold_style, fold_step(sheet, number))
+    )
+  }
+
+  lines.push(labeled("Nest", Style { bold: true }, nest_step(sheet)))
+  lines
+}
+
+table motion(fold: Fold) -> Str {
+  :right_over_left => "right half over onto the left"
+  :top_down        => "top half down onto the bottom"
+}
+
+fn fold_step(sheet: Sheet, number: Int) -> Text {
+  (moving, still) = sheet.folding.pages_meeting_at(number)
+  check = "{sheet.book_page(moving)} lands on {sheet.book_page(still)}"
+  ending = if number == sheet.folding.fold_count { ". This is the spine." } else { "." }
+  "{motion(sheet.folding.fold(number))}, so {check}{ending}"
+}
+
+fn nest_step(sheet: Sheet) -> Text {
+  first = sheet.book_page(1)
+  hold = "with page {first} on top, spine left"
+  if sheet.outer_sheets > 0 {
+    after = sheet.book_page(sheet.folding.pages_per_sheet) + 1
+    "{hold}: into sheet {sheet.index}, between {first - 1} and {after}."
+  } else if sheet.inner_sheets > 0 {
+    half = sheet.folding.pages_per_sheet / 2
+    opening = "{sheet.book_page(half)} and {sheet.book_page(half + 1)}"
+    "{hold}: sheet {sheet.index + 2} goes in between {opening}."
+  } else {
+    "nothing: {hold}, this is the whole gathering."
+  }
+}
+
+pub fn blanks(layout: Book) -> List<Run> {
+  (first, last) =
+    layout.sheets_with_blanks() else return labeled("Blanks", Style { bold: true }, "none.")
+
+  pages = span("page", layout.pages + 1, layout.last_page())
+  sheets = span("sheet", first + 1, last + 1)
+  labeled("Blanks", diagram.blank_style, "{layout.blank_count()} at the end: {pages}, on {sheets}.")
+}
+
+fn labeled(label: Str, style: Style, text: Str) -> List<Run> {
+  [Run { text: label.pad_end(label_width), style }, Run { text }]
+}
+
+fn span(noun: Str, first: Int, last: Int) -> Text {
+  if first == last { "{noun} {first}" } else { "{noun}s {first}–{last}" }
+}
+
+pub fn plain(line: [Run]) -> Text { line.map(run => run.text).join("") }

@@ -1,0 +1,38 @@
+const quartos = Book { pages: 35, folding: :quarto, sheets_per_gathering: 3 }
+
+test "the title says when the last gathering is thinner" {
+  expect book_title(quartos) == "35 pages · quarto · 3 sheets to a gathering"
+  expect book_title(Book { ..quartos, has_thin_end: true })
+    == "35 pages · quarto · 3 sheets to a gathering, 2 in the last"
+}
+
+test "a sheet's title gives its place in the nest" {
+  expect [0, 1, 5].map(index => sheet_title(quartos, quartos.sheet(index))) == [
+    "Sheet 1 of 6 · gathering 1 of 2 (pages 1–24) · outermost",
+    "Sheet 2 of 6 · gathering 1 of 2 (pages 1–24) · inside 1 other",
+    "Sheet 6 of 6 · gathering 2 of 2 (pages 25–48) · innermost",
+  ]
+}
+
+test "the steps name the sheet's own pages" {
+  expect steps(quartos.sheet(1)).map(line => plain(line)) == [
+    "Turn   sideways, like a book's page. The top edge stays on top; ● goes right.",
+    "Fold   this sheet by itself, from BACK up with ● at the top right:",
+    "  (1)  top half down onto the bottom, so 7 lands on 6.",
+    "  (2)  right half over onto the left, so 17 lands on 8. This is the spine.",
+    "Nest   with page 5 on top, spine left: into sheet 1, between 4 and 21.",
+  ]
+}
+
+test "an outermost sheet takes the next one, unless it's alone" {
+  expect nest_step(quartos.sheet(3))
+    == "with page 25 on top, spine left: sheet 5 goes in between 28 and 45."
+  expect nest_step(Book { ..quartos, sheets_per_gathering: 1 }.sheet(1))
+    == "nothing: with page 9 on top, spine left, this is the whole gathering."
+}
+
+test "the blanks are counted and placed" {
+  expect plain(blanks(quartos)) == "Blanks 13 at the end: pages 36–48, on sheets 4–6."
+  expect plain(blanks(Book { ..quartos, pages: 47 })) == "Blanks 1 at the end: page 48, on sheet 4."
+  expect plain(blanks(Book { ..quartos, pages: 48 })) == "Blanks none."
+}
