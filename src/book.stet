@@ -4,8 +4,9 @@
 import ./paper
 import ./scheme { Panel, Scheme }
 
-// The spec sets no upper limit. A Size's keeps the arithmetic in range.
-pub type Count = Size where it >= 1
+// The spec sets no upper limit. This one only keeps the arithmetic in range.
+pub const max_count = 10_000_000_000_000_000
+pub type Count = Int where 1 <= it <= max_count
 
 // What the binder chooses. Everything else follows from it.
 pub data Book {

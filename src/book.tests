@@ -40,9 +40,9 @@ test "pages that fill their gatherings get no blanks" {
 
 test "the ends of the largest and the smallest books can be found" {
   book = Book {
-    pages: each(1, Size.largest()),
+    pages: each(1, max_count),
     folding: each(Scheme.all),
-    sheets_per_gathering: each(1, 3, Size.largest() - 1, Size.largest()),
+    sheets_per_gathering: each(1, 3, max_count - 1, max_count),
     has_thin_end: each(false, true),
   }
 
