@@ -2,9 +2,20 @@
 import ./book { Book, Count, Sheet }
 import ./scheme { Scheme }
 
+pub type Question = page_count | nesting | page_to_find
+
+// A question at the foot of the screen. It stays open until it's answered well, or canceled.
+pub data Prompt { question: Question, typed: Text = "", complaint: Text = "" }
+
 // The sheet in view is the one that `page` is on. So when the layout changes, the binder stays at
 // the same part of the book.
-pub type App { pub readonly layout: Book, pub readonly page: Int = 1 }
+pub type App {
+  pub readonly layout: Book,
+  pub readonly page: Int = 1,
+  // True if the binder asked for this very page, and didn't just flip to its sheet.
+  pub readonly is_page_marked: Bool = false,
+  pub prompt: Prompt? = none,
+}
   claim 1 <= @page <= @layout.last_page()
 
 pub fn App.new(layout: Book) -> App { App { layout } }
@@ -17,6 +28,27 @@ pub fn App.show_sheet(edit self, index: Int) {
   claim if 0 <= index < @layout.sheet_count() { @sheet().index == index }
 
   @page = @layout.sheet(index.clamp(0, @layout.sheet_count() - 1)).book_page(1)
+  @is_page_marked = false
+}
+
+// Returns false if the book has no such page.
+pub fn App.find_page(edit self, page: Int) -> Bool {
+  claim @layout == old @layout and result == (1 <= page <= @layout.last_page())
+  claim if result { @page == page and @is_page_marked }
+
+  if not (1 <= page <= @layout.last_page()) { return false }
+  @page = page
+  @is_page_marked = true
+  true
+}
+
+// Does nothing if there are no blanks.
+pub fn App.find_first_blank(edit self) { _ = @find_page(@layout.pages + 1) }
+
+// Returns the page that the binder asked for and the one on its back, or nothing.
+pub fn App.marked_pages(self) -> List<Int> {
+  if not @is_page_marked { return [] }
+  [@page, @layout.page_at(@layout.behind(@layout.locate(@page)))]
 }
 
 pub fn App.flip_sheets(edit self, count: Int) { @show_sheet(@sheet().index + count) }
@@ -30,7 +62,9 @@ pub fn App.flip_gatherings(edit self, count: Int) {
 }
 
 fn App.change_layout(edit self, layout: Book) {
-  self = App { layout, page: min(@page, layout.last_page()) }
+  if @page > layout.last_page() { @is_page_marked = false }
+  @page = min(@page, layout.last_page())
+  @layout = layout
 }
 
 pub fn App.next_scheme(edit self) {
@@ -43,7 +77,7 @@ pub fn App.next_scheme(edit self) {
   @change_layout(Book { ..@layout, folding })
 }
 
-pub fn App.set_nesting(edit self, sheets_per_gathering: Count) {
+fn App.set_nesting(edit self, sheets_per_gathering: Count) {
   @change_layout(Book { ..@layout, sheets_per_gathering })
 }
 
@@ -53,4 +87,37 @@ pub fn App.nest_more(edit self, extra: Int) {
 
 pub fn App.toggle_thin_end(edit self) {
   @change_layout(Book { ..@layout, has_thin_end: not @layout.has_thin_end })
+}
+
+pub fn App.ask(edit self, question: Question) { @prompt = Prompt { question } }
+
+// An empty answer leaves things as they are.
+pub fn App.submit_answer(edit self) {
+  prompt = @prompt.take() else return
+  answer = prompt.typed.trim()
+  if answer.is_empty() { return }
+
+  @accept(prompt.question, answer) catch refusal {
+    @prompt = Prompt { question: prompt.question, complaint: refusal.reason }
+  }
+}
+
+type Refusal { reason: Text }
+
+fn App.accept(edit self, question: Question, answer: Str) {
+  match question {
+    :page_count => @change_layout(Book { ..@layout, pages: parse_count(answer) })
+    :nesting => @set_nesting(parse_count(answer))
+    :page_to_find => if not (answer.to_int() is some(page) and @find_page(page)) {
+      fail Refusal { reason: "The pages run from 1 to {@layout.last_page()}." }
+    }
+  }
+}
+
+fn parse_count(answer: Str) -> Count {
+  if answer.to_int() is some(number) and Count.of(number) is some(count) { return count }
+
+  is_too_large = answer.bytes.all(byte => byte.is_digit()) and answer.to_int() != 0
+  if is_too_large { fail Refusal { reason: "That's too many to count." } }
+  fail Refusal { reason: "Type a whole number, 1 or more." }
 }

@@ -79,6 +79,19 @@ pub fn blanks(layout: Book) -> List<Run> {
   labeled("Blanks", diagram.blank_style, "{layout.blank_count()} at the end: {pages}, on {sheets}.")
 }
 
+// Says where a page is on its sheet, and what's on its back.
+pub fn page_answer(layout: Book, page: Int) -> Text {
+  place = layout.locate(page)
+  facing = if layout.folding.head_at(place.panel) is :up { "upright" } else { "upside down" }
+  other = page_name(layout, layout.page_at(layout.behind(place)))
+  side = place.panel.side.name.upper_ascii()
+  "Page {page_name(layout, page)} is on the {side}, with {other} behind it. Both are {facing}."
+}
+
+fn page_name(layout: Book, page: Int) -> Text {
+  if layout.is_blank(page) { "{page} (blank)" } else { "{page}" }
+}
+
 fn labeled(label: Str, style: Style, text: Str) -> List<Run> {
   [Run { text: label.pad_end(label_width), style }, Run { text }]
 }

@@ -23,6 +23,7 @@ Options is cli.Cli {
   pages as "PAGES", folding as "-f --folding", nest as "-n --nest", thin as "-t --thin"
 }
 
+// What's shown behind the opening question, if the command line gives no page count.
 const sample_pages = 16
 
 // How long the program has to finish after a signal such as SIGTERM.
@@ -52,6 +53,8 @@ fn main() -> u8 {
     sheets_per_gathering: options.nest,
     has_thin_end: options.thin,
   })
+
+  if options.pages is none { app.ask(:page_count) }
 
   ending = run_on_screen(edit app) catch e {
     return io.report(1, "foldsheet: can't use the terminal: {e}")

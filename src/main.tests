@@ -44,3 +44,10 @@ test "a book that can't be made is refused before the screen opens" {
     each("0", "-3", "ten", "8 --nest 0", "8 --folding sexto").words().map(word => copy word)
   expect main() == 2 and Stdout.out.is_empty()
 }
+
+test "with no page count, it begins by asking for one" {
+  run_as_written()
+  Stdin.after(1s, "48\r")
+  Stdin.after(2s, "q")
+  expect main() == 0 and Stdout.out.contains("How many pages?") and Stdout.out.contains("48 pages")
+}

@@ -1,13 +1,25 @@
 // What the screen shows, and what each key does.
 import extra/term_ui as ui
 import extra/tui { Run, Style }
-import ./app { App }
+import ./app { App, Prompt, Question }
 import ./book { Book }
 import ./captions
 import ./diagram
 
-const moving_keys = [("←→", "sheet"), ("↑↓", "gathering"), ("q", "quit")]
-const layout_keys = [("f", "folding"), ("+ -", "nesting"), ("t", "thin last gathering")]
+const moving_keys = [
+  ("←→", "sheet"),
+  ("↑↓", "gathering"),
+  ("g", "go to page"),
+  ("b", "first blank"),
+  ("q", "quit"),
+]
+
+const layout_keys = [
+  ("p", "page count"),
+  ("f", "folding"),
+  ("n + -", "nesting"),
+  ("t", "thin last gathering"),
+]
 
 // This runs again after every key, so it changes the state only inside a handler.
 pub fn show(edit state: App) {
@@ -22,11 +34,48 @@ pub fn show(edit state: App) {
     for line in take captions.steps(state.sheet()) { ui.styled_text(line) }
     ui.styled_text(captions.blanks(state.layout) + thin_end_hint(state.layout))
     ui.separator()
-    key_help(moving_keys)
-    key_help(layout_keys)
+    footer(edit state)
+  })
+}
+
+// This keeps to three rows, so that the drawing doesn't jump when a question opens.
+fn footer(edit state: App) {
+  if edit state.prompt is some(prompt) {
+    is_submitted = question_rows(edit prompt)
+    if is_submitted { state.submit_answer() }
+    if ui.is_pressed(:escape) { state.prompt = none }
+    return
+  }
+
+  answer: Text = if state.is_page_marked {
+    captions.page_answer(state.layout, state.page)
+  } else {
+    " "
+  }
+
+  ui.text(answer, style: Style { color: :green, bold: true })
+  key_help(moving_keys)
+  key_help(layout_keys)
+  handle_keys(edit state)
+}
+
+table wording(question: Question) -> Str {
+  :page_count   => "How many pages?"
+  :nesting      => "How many sheets nest in each gathering?"
+  :page_to_find => "Go to which page?"
+}
+
+// Returns true when Enter is pressed.
+fn question_rows(edit prompt: Prompt) -> Bool {
+  var is_submitted = false
+  ui.row(gap: 1, () => {
+    ui.label(wording(prompt.question), style: Style { color: :green, bold: true })
+    is_submitted = ui.text_input("answer", edit prompt.typed)
   })
 
-  handle_keys(edit state)
+  ui.label(prompt.complaint, style: Style { color: :red, bold: true })
+  key_help([("Enter", "accept"), ("Esc", "cancel")])
+  is_submitted
 }
 
 // A sheet is drawn whole or not at all, since a cropped one could hide a page or the turn.
@@ -37,7 +86,7 @@ fn sheet_drawing(state: App, columns: Size, rows: Size) {
     align: :center,
   )
 
-  drawing = diagram.draw(state.layout, state.sheet(), size)
+  drawing = diagram.draw(state.layout, state.sheet(), size, state.marked_pages())
   ui.canvas((edit frame) => {
     frame.put_frame((columns - drawing.columns) / 2, (rows - drawing.rows) / 2, drawing)
   })
@@ -68,7 +117,11 @@ fn handle_keys(edit state: App) {
   if ui.is_pressed(:up) or ui.is_pressed(:page_up) { state.flip_gatherings(-1) }
   if ui.is_pressed(:home) { state.show_sheet(0) }
   if ui.is_pressed(:end) { state.show_sheet(state.layout.sheet_count() - 1) }
+  if ui.is_pressed(:char('g')) { state.ask(:page_to_find) }
+  if ui.is_pressed(:char('b')) { state.find_first_blank() }
 
+  if ui.is_pressed(:char('p')) { state.ask(:page_count) }
+  if ui.is_pressed(:char('n')) { state.ask(:nesting) }
   if ui.is_pressed(:char('f')) { state.next_scheme() }
   if ui.is_pressed(:char('+')) or ui.is_pressed(:char('=')) { state.nest_more(1) }
   if ui.is_pressed(:char('-')) { state.nest_more(-1) }

@@ -72,3 +72,79 @@ test "in a window of any size, a sheet is shown whole with its turn, or not at a
 test "a window that's too small says so" {
   expect frame_after("", size: (50, 24)).text().contains("Make the window larger")
 }
+
+test "which page is on the back of page five, and is it upside down?" {
+  frame = frame_after("g5\r")
+  expect frame.text().contains("Page 5 is on the FRONT, with 6 behind it. Both are upside down.")
+  highlighted = frame.runs().flat_map(row => row.filter(run => run.style.reverse))
+  expect highlighted.filter_map(run => run.text.trim().to_int()) == [5, 6]
+}
+
+test "a page that was asked for is followed through changes, until the binder flips away" {
+  expect screen_after("g42\r").contains("Sheet 4 of 6")
+  expect screen_after("g5\rf")
+    .contains("Page 5 is on the BACK, with 6 behind it. Both are upright.")
+  expect screen_after("g6\r+").contains("Page 6 is on the BACK, with 5 behind it.")
+  expect not screen_after("g5\r{right}").contains("behind it")
+  expect not screen_after("g70\rp10\r").contains("behind it")
+}
+
+test "b goes to the first blank, if there is one" {
+  expect screen_after("b").contains("Page 71 (blank) is on the BACK, with 72 (blank) behind it.")
+  expect screen_after("p64\rb") == screen_after("p64\r")
+}
+
+test "the page count and the nesting can be typed" {
+  expect screen_after("p 120 \rn5\r").contains("120 pages · octavo · 5 sheets to a gathering")
+}
+
+test "Esc or an empty answer changes nothing, and keys are only text while a question is open" {
+  expect screen_after("{each("p", "n", "g")}{each("\r", "12\x1b", "qft+\x1b")}") == screen_after("")
+}
+
+test "a bad answer is refused with a reason, and the question stays open" {
+  for answer in ["0", "-4", "ten", "1.5", "５"] {
+    expect screen_after("p{answer}\r").contains("Type a whole number, 1 or more.")
+  }
+
+  expect screen_after("n{book.max_count + 1}\r").contains("That's too many to count.")
+  expect screen_after("p{"9".repeat(30)}\r").contains("That's too many to count.")
+  expect screen_after("g97\r").contains("The pages run from 1 to 96.")
+  expect screen_after("g0\r96\r").contains("Page 96 (blank)")
+}
+
+test "the largest book can be flipped through" {
+  keys = "p{book.max_count}\rn{book.max_count - each(0, 1)}\r++{end}{down}g{book.max_count}\r"
+  screen = frame_after(keys, Book { ..octavos, folding: each(Scheme.all) }, (200, 40)).text()
+  expect screen.contains("Page {book.max_count} is on") and screen.contains("turn over")
+}
+
+test "any page that's asked for is drawn on the sheet in view" (layout: Book, choice: Size) {
+  page = choice % layout.last_page() + 1
+  screen = frame_after("g{page}\r", layout, (200, 40)).text()
+  expect screen.lines().any(line => line.contains("╎") and line.contains(" {page} "))
+}
+
+test "no keys can hide the sheet" (choices: List<u8>) {
+  keys = [
+    up,
+    down,
+    left,
+    right,
+    home,
+    end,
+    "g",
+    "b",
+    "p",
+    "n",
+    "f",
+    "t",
+    "+",
+    "-",
+    "\r",
+    "7\r",
+    "93\r",
+  ]
+  typed = choices.first_items(60).map(choice => keys[choice % keys.size]).join("")
+  expect frame_after(typed, size: (200, 40)).text().contains("turn over")
+}
