@@ -15,5 +15,5 @@
    right page behind every page.
 4. I get no more blanks than it takes to fill the last gathering, and I'm shown where they fall.
 5. Jumping to a page shows the sheet that it's on, and tells me truly what's on its back.
-6. The saved text has every sheet just as the screen shows it, and saving never costs me a file that
-   I didn't agree to replace.
+6. The saved text has every sheet just as the screen shows it, and saving never replaces a file
+   of mine.

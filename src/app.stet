@@ -7,6 +7,8 @@ pub type Question = page_count | nesting | page_to_find
 // A question at the foot of the screen. It stays open until it's answered well, or canceled.
 pub data Prompt { question: Question, typed: Text = "", complaint: Text = "" }
 
+pub type SaveOutcome = saved(file_name: Text) | failed(reason: Text)
+
 // The sheet in view is the one that `page` is on. So when the layout changes, the binder stays at
 // the same part of the book.
 pub type App {
@@ -15,6 +17,8 @@ pub type App {
   // True if the binder asked for this very page, and didn't just flip to its sheet.
   pub readonly is_page_marked: Bool = false,
   pub prompt: Prompt? = none,
+  // How the last save ended. It's shown until the next key.
+  pub save_outcome: SaveOutcome? = none,
 }
   claim 1 <= @page <= @layout.last_page()
 

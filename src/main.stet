@@ -6,8 +6,9 @@ import io
 import screen_io { ScreenIo }
 import terminal
 import extra/term_ui as ui
-import ./app { App }
+import ./app { App, SaveOutcome }
 import ./book { Book, Count }
+import ./saving
 import ./scheme { Scheme }
 import ./view
 
@@ -32,12 +33,20 @@ const time_to_stop = 5s
 // Without the mouse, the terminal still lets the binder select and copy text.
 const screen_options = ui.Options { uses_mouse: false, uses_alt: false }
 
+fn save(layout: Book) -> SaveOutcome {
+  name = saving.save(layout) catch e { return :failed("{e.reason}") }
+  :saved(name)
+}
+
 // Takes over the terminal, runs the view until it ends, and then puts the terminal back.
 fn run_on_screen(edit app: App) -> ui.Ending {
   (ending, received) = terminal.full_screen(time_to_stop, screen => with ScreenIo = screen.io() {
-    ui.run(edit app, screen_options, (edit draft, edit provider) => with ui.View = edit provider {
-      view.show(edit draft)
-    })
+    ui.run_with_hand_over(
+      edit app,
+      screen_options,
+      (edit draft, edit provider) => with ui.View = edit provider { view.show(edit draft) },
+      on_hand_over: (edit current) => { current.save_outcome = save(current.layout) },
+    )
   })
 
   // If a signal stopped the program, it exits by that signal once main has returned.

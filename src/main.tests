@@ -1,9 +1,10 @@
 // These tests run the real main on a fake terminal. Time is simulated, so waiting takes no time.
 import sockets { FakeSignals }
-import system { FakeEnv, FakeLog, FakeStdin, FakeStdout }
+import system { FakeDisk, FakeEnv, FakeLog, FakeStdin, FakeStdout }
 import unix { FakeTerminal }
 
 with Env = FakeEnv.new(),
+  Fs, Disk, FileInfo, FileControl = FakeDisk.new(),
   Log = FakeLog.new(),
   Signals = FakeSignals.new(),
   Stdin = FakeStdin { input: [], stays_open: true },
@@ -50,4 +51,22 @@ test "with no page count, it begins by asking for one" {
   Stdin.after(1s, "48\r")
   Stdin.after(2s, "q")
   expect main() == 0 and Stdout.out.contains("How many pages?") and Stdout.out.contains("48 pages")
+}
+
+test "s saves the layout that's on the screen" {
+  run_as_written()
+  Stdin.after(1s, "20\rf")
+  Stdin.after(2s, "s")
+  Stdin.after(3s, "q")
+  expect main() == 0 and Stdout.out.contains("Saved in this folder as 20pp-folio-nest1.txt")
+  expect io.read_text("20pp-folio-nest1.txt").contains("Sheet 5 of 5")
+}
+
+test "a save that fails says why, and the program carries on" {
+  run_as_written()
+  Env.arguments = ["20"]
+  Fs.free_bytes = 0
+  Stdin.after(1s, "s")
+  Stdin.after(2s, "q")
+  expect main() == 0 and Stdout.out.contains("Not saved: the disk is full")
 }

@@ -6,11 +6,15 @@ import ./book { Book }
 import ./captions
 import ./diagram
 
+const message_style = Style { color: :green, bold: true }
+const error_style = Style { color: :red, bold: true }
+
 const moving_keys = [
   ("←→", "sheet"),
   ("↑↓", "gathering"),
   ("g", "go to page"),
   ("b", "first blank"),
+  ("s", "save"),
   ("q", "quit"),
 ]
 
@@ -47,16 +51,21 @@ fn footer(edit state: App) {
     return
   }
 
-  answer: Text = if state.is_page_marked {
-    captions.page_answer(state.layout, state.page)
-  } else {
-    " "
-  }
-
-  ui.text(answer, style: Style { color: :green, bold: true })
+  status_line(state)
   key_help(moving_keys)
   key_help(layout_keys)
   handle_keys(edit state)
+}
+
+fn status_line(state: App) {
+  match state.save_outcome {
+    some(:saved(name)) => ui.text("Saved in this folder as {name}", style: message_style)
+    some(:failed(reason)) => ui.text("Not saved: {reason}", style: error_style)
+    none if state.is_page_marked => {
+      ui.text(captions.page_answer(state.layout, state.page), style: message_style)
+    }
+    none => ui.label("")
+  }
 }
 
 table wording(question: Question) -> Str {
@@ -69,11 +78,11 @@ table wording(question: Question) -> Str {
 fn question_rows(edit prompt: Prompt) -> Bool {
   var is_submitted = false
   ui.row(gap: 1, () => {
-    ui.label(wording(prompt.question), style: Style { color: :green, bold: true })
+    ui.label(wording(prompt.question), style: message_style)
     is_submitted = ui.text_input("answer", edit prompt.typed)
   })
 
-  ui.label(prompt.complaint, style: Style { color: :red, bold: true })
+  ui.label(prompt.complaint, style: error_style)
   key_help([("Enter", "accept"), ("Esc", "cancel")])
   is_submitted
 }
@@ -111,6 +120,11 @@ fn key_help(keys: [(Str, Str)]) {
 }
 
 fn handle_keys(edit state: App) {
+  ui.intercept_keys(_ => {
+    state.save_outcome = none
+    false
+  })
+
   if ui.is_pressed(:right) or ui.is_pressed(:char(' ')) { state.flip_sheets(1) }
   if ui.is_pressed(:left) { state.flip_sheets(-1) }
   if ui.is_pressed(:down) or ui.is_pressed(:page_down) { state.flip_gatherings(1) }
@@ -126,5 +140,8 @@ fn handle_keys(edit state: App) {
   if ui.is_pressed(:char('+')) or ui.is_pressed(:char('=')) { state.nest_more(1) }
   if ui.is_pressed(:char('-')) { state.nest_more(-1) }
   if ui.is_pressed(:char('t')) { state.toggle_thin_end() }
+
+  // The view touches no files. It hands over to main, which saves.
+  if ui.is_pressed(:char('s')) { ui.hand_over() }
   if ui.is_pressed(:char('q')) { ui.quit() }
 }

@@ -148,3 +148,12 @@ test "no keys can hide the sheet" (choices: List<u8>) {
   typed = choices.first_items(60).map(choice => keys[choice % keys.size]).join("")
   expect frame_after(typed, size: (200, 40)).text().contains("turn over")
 }
+
+test "a save's outcome is shown until the next key" {
+  var state = App.new(octavos), session = ui.Session.new((80, 24))
+  state.save_outcome = :failed("the disk is full")
+  expect render(edit session, edit state).text().contains("Not saved: the disk is full")
+  session.send_keys(right)
+  screen = render(edit session, edit state).text()
+  expect screen.contains("Sheet 2 of 6") and not screen.contains("Not saved")
+}

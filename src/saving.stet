@@ -1,0 +1,41 @@
+// Saves the layout in the working folder, under a name that nothing else has.
+import io
+import ./bench
+import ./book { Book }
+
+// Returns the new file's name. The file appears whole or not at all.
+pub fn save(layout: Book) -> Text {
+  // The binder may have written notes in an earlier file, so nothing here can replace one.
+  claim never uses files except [files.read, io.stage_with, io.rename_new, discard]
+
+  draft: Path = "./.foldsheet-{Random.below(1_000_000_000)}.part"
+  io.stage_with(draft, at: draft, fill: add => bench.write(layout, piece => add(piece)))
+  publish(draft, layout) catch e {
+    discard(draft)
+    fail e
+  }
+}
+
+fn publish(draft: Path, layout: Book) -> Text {
+  var attempt = 1
+  loop {
+    name = file_name(layout, attempt)
+    io.rename_new(draft, "./{name}") catch io.Error { reason: :exists, .. } {
+      attempt += 1
+      continue
+    }
+
+    return name
+  }
+}
+
+fn discard(draft: Path) {
+  // The failure that matters to the binder is the save's own.
+  as_cleanup(() => io.remove(draft)) catch _ {}
+}
+
+fn file_name(layout: Book, attempt: Int) -> Text {
+  thin = if layout.has_thin_end { "-thin" } else { "" }
+  number: Text = if attempt > 1 { ".{attempt}" } else { "" }
+  "{layout.pages}pp-{layout.folding.name}-nest{layout.sheets_per_gathering}{thin}{number}.txt"
+}

@@ -1,0 +1,54 @@
+import system { FakeDisk }
+import tasks
+
+with Fs, Disk, FileInfo, FileControl = FakeDisk.new()
+
+const quartos = Book { pages: 40, folding: :quarto, sheets_per_gathering: 2 }
+
+fn expected_text() -> List<u8> {
+  var text = List<u8>()
+  bench.write(quartos, piece => text.extend(piece))
+  text
+}
+
+test "the file is named after the layout, and is all that's left" {
+  expect save(quartos) == "40pp-quarto-nest2.txt"
+  expect io.list_names(".") == ["40pp-quarto-nest2.txt"]
+  expect io.read("40pp-quarto-nest2.txt") == expected_text()
+  expect save(Book { ..quartos, has_thin_end: true }) == "40pp-quarto-nest2-thin.txt"
+}
+
+test "a file or a folder that has the name is left alone" {
+  io.save("40pp-quarto-nest2.txt", "my notes")
+  io.make_folders("40pp-quarto-nest2.2.txt")
+  expect save(quartos) == "40pp-quarto-nest2.3.txt"
+  expect io.read_text("40pp-quarto-nest2.txt") == "my notes"
+}
+
+test "saves at the same time each get their own file" {
+  names = tasks.map_index(3, _ => save(quartos))
+  expect names.sorted() == io.list_names(".") and names.size == 3
+  for name in names { expect io.read("./{name}") == expected_text() }
+}
+
+test "a full disk is reported, and leaves nothing behind" {
+  Fs.free_bytes = 1000
+  expect save(quartos) fails io.Error { reason: :full, .. }
+  expect io.list_names(".").is_empty()
+}
+
+test "a failing disk or a power cut never leaves part of a layout under its name" {
+  if each(false, true) {
+    Fs.failing_changes = [each(0..8)]
+  } else {
+    Disk.power_loss_after = each(0..8)
+  }
+
+  var is_saved = true
+  _ = save(quartos) catch _ { is_saved = false }
+  Disk.restart(each(0..10))
+
+  names = io.list_names(".").filter(name => name.ends_with(".txt"))
+  if is_saved { expect names.size == 1 }
+  for name in names { expect io.read("./{name}") == expected_text() }
+}
