@@ -4,6 +4,7 @@
 import cli
 import io
 import screen_io { ScreenIo }
+import tasks
 import terminal
 import extra/term_ui as ui
 import ./app { App, SaveOutcome }
@@ -33,9 +34,25 @@ const time_to_stop = 5s
 // Without the mouse, the terminal still lets the binder select and copy text.
 const screen_options = ui.Options { uses_mouse: false, uses_alt: false }
 
+// A save that takes longer than this can be stopped.
+const patience = 1s
+const clear_screen = "\x1b[0m\x1b[2J\x1b[H"
+
+// A real book is saved at once, but a mistyped page count could go on until the disk is full.
 fn save(layout: Book) -> SaveOutcome {
-  name = saving.save(layout) catch e { return :failed("{e.reason}") }
+  name = tasks.cancel_when(() => saving.save(layout), () => offer_to_stop(layout)) catch e {
+    return :failed(if e.reason is :canceled { "you stopped it" } else { "{e.reason}" })
+  }
+
   :saved(name)
+}
+
+// Returns at the first key after `patience` has run out.
+fn offer_to_stop(layout: Book) {
+  if tasks.sleep(patience) is not :woke { return }
+  sheets = layout.sheet_count().with_noun("sheet")
+  _ = ScreenIo.draw("{clear_screen}Saving {sheets}. Press any key to stop.")
+  _ = ScreenIo.read(4096)
 }
 
 // Takes over the terminal, runs the view until it ends, and then puts the terminal back.

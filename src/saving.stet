@@ -1,15 +1,20 @@
 // Saves the layout in the working folder, under a name that nothing else has.
 import io
+import tasks
 import ./bench
 import ./book { Book }
 
-// Returns the new file's name. The file appears whole or not at all.
+// Returns the new file's name. The file appears whole or not at all, even if the task is canceled.
 pub fn save(layout: Book) -> Text {
   // The binder may have written notes in an earlier file, so nothing here can replace one.
   claim never uses files except [files.read, io.stage_with, io.rename_new, discard]
 
   draft: Path = "./.foldsheet-{Random.below(1_000_000_000)}.part"
-  io.stage_with(draft, at: draft, fill: add => bench.write(layout, piece => add(piece)))
+  io.stage_with(draft, at: draft, fill: add => bench.write(layout, piece => {
+    if not tasks.yield_now() { fail io.error(draft, :canceled) }
+    add(piece)
+  }))
+
   publish(draft, layout) catch e {
     discard(draft)
     fail e

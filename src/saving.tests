@@ -52,3 +52,9 @@ test "a failing disk or a power cut never leaves part of a layout under its name
   if is_saved { expect names.size == 1 }
   for name in names { expect io.read("./{name}") == expected_text() }
 }
+
+test "a save that's canceled stops, and leaves nothing behind" {
+  endless = Book { ..quartos, pages: book.max_count }
+  expect tasks.cancel_when(() => save(endless), () => {}) fails io.Error { reason: :canceled, .. }
+  expect io.list_names(".").is_empty()
+}

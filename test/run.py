@@ -1,0 +1,82 @@
+#!/usr/bin/env python3
+"""Types into the built program, $PROGRAM, on a pseudo-terminal, and checks what it draws and saves."""
+import fcntl
+import os
+import pty
+import re
+import select
+import signal
+import struct
+import subprocess
+import termios
+
+
+class Session:
+    def __init__(self, *arguments):
+        self.keyboard, terminal = pty.openpty()
+        fcntl.ioctl(terminal, termios.TIOCSWINSZ, struct.pack("4H", 24, 80, 0, 0))
+        command = [os.environ["PROGRAM"], *arguments]
+        self.program = subprocess.Popen(command, stdin=terminal, stdout=terminal)
+        os.close(terminal)
+
+    def __enter__(self):
+        return self
+
+    def __exit__(self, *_):
+        self.program.kill()
+
+    def read(self):
+        assert select.select([self.keyboard], [], [], 50)[0], "the program went quiet"
+        try:
+            return os.read(self.keyboard, 65536)
+        except OSError:
+            return b""  # On Linux, this is how a read says that the program has closed the terminal.
+
+    def press(self, keys, until):
+        os.write(self.keyboard, keys.encode())
+        drawn = b""
+        while until.encode() not in drawn:
+            more = self.read()
+            assert more, f"it ended without showing {until!r}: {drawn!r}"
+            drawn += more
+
+    def exit_code(self, keys=""):
+        os.write(self.keyboard, keys.encode())
+        while self.read():
+            pass
+        return self.program.wait()
+
+
+def check_saved(name, pages):
+    with open(name, encoding="utf-8") as file:
+        panels = "".join(line for line in file if "╎" in line)
+    assert sorted(map(int, re.findall(r"\d+", panels))) == list(range(1, pages + 1))
+    os.remove(name)
+
+
+# A binder's visit, from the opening question to the saved text.
+with Session() as session:
+    session.press("", until="How many pages?")
+    session.press("70\r+", until="Sheet 1 of 6")
+    session.press(" ", until="Sheet 2 of 6")
+    session.press("g5\r", until="with 6 behind it")
+    session.press("s", until="Saved in this folder")
+    assert session.exit_code("q") == 0
+check_saved("70pp-octavo-nest2.txt", 96)
+
+# A book far longer than any that's been bound.
+with Session("200000", "--nest", "5") as session:
+    session.press("", until="Sheet 1 of 12500")
+    session.press("s", until="Saved in this folder")
+    assert session.exit_code("q") == 0
+check_saved("200000pp-octavo-nest5.txt", 200000)
+
+# The longest book of all can't be saved in a lifetime, so a key or a signal has to stop it.
+with Session(str(10**16), "--folding", "folio") as session:
+    session.press("", until="Sheet 1 of 2500000000000000")
+    session.press("s", until="Press any key to stop")
+    session.press("\x03", until="Not saved: you stopped it")
+    session.press("s", until="Press any key to stop")
+    session.program.terminate()
+    assert session.exit_code() == -signal.SIGTERM
+assert not [name for name in os.listdir() if name.endswith((".txt", ".part"))]
