@@ -28,10 +28,9 @@ pub fn sheet_title(layout: Book, sheet: Sheet) -> Text {
 
 // Returns a line for each thing to do with this sheet, in order.
 pub fn steps(sheet: Sheet) -> List<List<Run>> {
-  turn = "sideways, like a book's page. The top edge stays on top; {corner_mark} goes right."
   start = "this sheet by itself, from BACK up with {corner_mark} at the top right:"
   var lines = List<List<Run>>()
-  lines.push(labeled("Turn", diagram.turn_style, turn))
+  lines.push(turn_step())
   lines.push(labeled("Fold", diagram.fold_style, start))
   for number in 1..=sheet.folding.fold_count {
     lines.push(
@@ -43,6 +42,11 @@ pub fn steps(sheet: Sheet) -> List<List<Run>> {
   lines
 }
 
+pub fn turn_step() -> List<Run> {
+  turn = "sideways, like a book's page. The top edge stays on top; {corner_mark} goes right."
+  labeled("Turn", diagram.turn_style, turn)
+}
+
 table motion(fold: Fold) -> Str {
   :right_over_left => "right half over onto the left"
   :top_down        => "top half down onto the bottom"
@@ -51,13 +55,13 @@ table motion(fold: Fold) -> Str {
 fn fold_step(sheet: Sheet, number: Int) -> Text {
   (moving, still) = sheet.folding.pages_meeting_at(number)
   check = "{sheet.book_page(moving)} lands on {sheet.book_page(still)}"
-  ending = if number == sheet.folding.fold_count { ". This is the spine." } else { "." }
+  ending = if number == sheet.folding.fold_count { ". It's the spine." } else { "." }
   "{motion(sheet.folding.fold(number))}, so {check}{ending}"
 }
 
 fn nest_step(sheet: Sheet) -> Text {
   first = sheet.book_page(1)
-  hold = "with page {first} on top, spine left"
+  hold = "with {first} on top, spine left"
   if sheet.outer_sheets > 0 {
     after = sheet.book_page(sheet.folding.pages_per_sheet) + 1
     "{hold}: into sheet {sheet.index}, between {first - 1} and {after}."
@@ -76,7 +80,7 @@ pub fn blanks(layout: Book) -> List<Run> {
 
   pages = span("page", layout.pages + 1, layout.last_page())
   sheets = span("sheet", first + 1, last + 1)
-  labeled("Blanks", diagram.blank_style, "{layout.blank_count()} at the end: {pages}, on {sheets}.")
+  labeled("Blanks", diagram.blank_style, "{layout.blank_count()} at the end: {pages}, {sheets}.")
 }
 
 // Says where a page is on its sheet, and what's on its back.
@@ -85,7 +89,7 @@ pub fn page_answer(layout: Book, page: Int) -> Text {
   facing = if layout.folding.head_at(place.panel) is :up { "upright" } else { "upside down" }
   other = page_name(layout, layout.page_at(layout.behind(place)))
   side = place.panel.side.name.upper_ascii()
-  "Page {page_name(layout, page)} is on the {side}, with {other} behind it. Both are {facing}."
+  "Page {page_name(layout, page)} is on the {side}, backed by {other}. Both are {facing}."
 }
 
 fn page_name(layout: Book, page: Int) -> Text {

@@ -19,20 +19,20 @@ test "the steps name the sheet's own pages" {
     "Turn   sideways, like a book's page. The top edge stays on top; ● goes right.",
     "Fold   this sheet by itself, from BACK up with ● at the top right:",
     "  (1)  top half down onto the bottom, so 7 lands on 6.",
-    "  (2)  right half over onto the left, so 17 lands on 8. This is the spine.",
-    "Nest   with page 5 on top, spine left: into sheet 1, between 4 and 21.",
+    "  (2)  right half over onto the left, so 17 lands on 8. It's the spine.",
+    "Nest   with 5 on top, spine left: into sheet 1, between 4 and 21.",
   ]
 }
 
 test "an outermost sheet takes the next one, unless it's alone" {
   expect nest_step(quartos.sheet(3))
-    == "with page 25 on top, spine left: sheet 5 goes in between 28 and 45."
+    == "with 25 on top, spine left: sheet 5 goes in between 28 and 45."
   expect nest_step(Book { ..quartos, sheets_per_gathering: 1 }.sheet(1))
-    == "nothing: with page 9 on top, spine left, this is the whole gathering."
+    == "nothing: with 9 on top, spine left, this is the whole gathering."
 }
 
 test "the blanks are counted and placed" {
-  expect plain(blanks(quartos)) == "Blanks 13 at the end: pages 36–48, on sheets 4–6."
-  expect plain(blanks(Book { ..quartos, pages: 47 })) == "Blanks 1 at the end: page 48, on sheet 4."
+  expect plain(blanks(quartos)) == "Blanks 13 at the end: pages 36–48, sheets 4–6."
+  expect plain(blanks(Book { ..quartos, pages: 47 })) == "Blanks 1 at the end: page 48, sheet 4."
   expect plain(blanks(Book { ..quartos, pages: 48 })) == "Blanks none."
 }

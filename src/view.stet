@@ -7,6 +7,7 @@ import ./captions
 import ./diagram
 
 const message_style = Style { color: :green, bold: true }
+const warning_style = Style { color: :yellow }
 const error_style = Style { color: :red, bold: true }
 
 const moving_keys = [
@@ -25,21 +26,42 @@ const layout_keys = [
   ("t", "thin last gathering"),
 ]
 
+// The words are written to fit this, and are centered under the drawing in a wider window.
+const text_width = 78
+
 // This runs again after every key, so it changes the state only inside a handler.
 pub fn show(edit state: App) {
+  sheet_title = captions.sheet_title(state.layout, state.sheet())
   ui.text(captions.book_title(state.layout), style: Style { reverse: true }, align: :center)
-  ui.text(
-    captions.sheet_title(state.layout, state.sheet()),
-    style: Style { bold: true },
-    align: :center,
-  )
-  ui.with_size((columns, rows) => sheet_drawing(state, columns, rows))
-  ui.column(padding: (1, 0), () => {
-    for line in take captions.steps(state.sheet()) { ui.styled_text(line) }
-    ui.styled_text(captions.blanks(state.layout) + thin_end_hint(state.layout))
-    ui.separator()
-    footer(edit state)
+  ui.text(sheet_title, style: Style { bold: true }, align: :center)
+  ui.with_size((columns, _) => {
+    margin = max(1, (columns - text_width) / 2)
+    ui.with_size((_, rows) => sheet_and_steps(state, columns, rows, margin))
+    ui.column(padding: (margin, 0), () => {
+      ui.separator()
+      footer(edit state)
+    })
   })
+}
+
+// A sheet is drawn whole and with its turn, or not at all, since a cropped one could mislead. The
+// other steps are the first to go when there's little room.
+fn sheet_and_steps(state: App, columns: Size, rows: Size, margin: Size) {
+  sheet = state.sheet()
+  all_steps = captions.steps(sheet) + [captions.blanks(state.layout) + thin_end_hint(state.layout)]
+  hint = Run { text: "Make the window larger to see the other steps.", style: warning_style }
+  for steps in [all_steps, [captions.turn_step(), [hint]]] {
+    lines = steps.flat_map(step => tui.wrap(step, max(1, columns - 2 * margin)))
+    room = Size.of(rows - lines.size) else continue
+    size = diagram.fit(state.layout, columns, room) else continue
+    drawing = diagram.draw(state.layout, sheet, size, state.marked_pages())
+    return ui.canvas((edit frame) => {
+      frame.put_frame((columns - drawing.columns) / 2, (room - drawing.rows) / 2, drawing)
+      for row, line in lines { frame.put_row(margin, room + row, line) }
+    })
+  }
+
+  ui.text("Make the window larger to see this sheet.", style: warning_style, align: :center)
 }
 
 // This keeps to three rows, so that the drawing doesn't jump when a question opens.
@@ -85,20 +107,6 @@ fn question_rows(edit prompt: Prompt) -> Bool {
   ui.label(prompt.complaint, style: error_style)
   key_help([("Enter", "accept"), ("Esc", "cancel")])
   is_submitted
-}
-
-// A sheet is drawn whole or not at all, since a cropped one could hide a page or the turn.
-fn sheet_drawing(state: App, columns: Size, rows: Size) {
-  size = diagram.fit(state.layout, columns, rows) else return ui.text(
-    "Make the window larger to see this sheet.",
-    style: diagram.blank_style,
-    align: :center,
-  )
-
-  drawing = diagram.draw(state.layout, state.sheet(), size, state.marked_pages())
-  ui.canvas((edit frame) => {
-    frame.put_frame((columns - drawing.columns) / 2, (rows - drawing.rows) / 2, drawing)
-  })
 }
 
 fn thin_end_hint(layout: Book) -> List<Run> {

@@ -50,9 +50,8 @@ test "+ and - change the nesting, which is never less than one sheet" {
 }
 
 test "a thin last gathering is offered only when it saves blanks" {
-  expect screen_after("")
-    .contains("26 at the end: pages 71–96, on sheets 5–6. Press t for only 10.")
-  expect screen_after("t").contains("10 at the end: pages 71–80, on sheet 5.\n")
+  expect screen_after("").contains("26 at the end: pages 71–96, sheets 5–6. Press t for only 10.")
+  expect screen_after("t").contains("10 at the end: pages 71–80, sheet 5.\n")
   expect screen_after("", Book { ..octavos, pages: 80 }).contains("Press t for none.")
   expect not screen_after("-").contains("Press t")
 }
@@ -75,22 +74,21 @@ test "a window that's too small says so" {
 
 test "which page is on the back of page five, and is it upside down?" {
   frame = frame_after("g5\r")
-  expect frame.text().contains("Page 5 is on the FRONT, with 6 behind it. Both are upside down.")
+  expect frame.text().contains("Page 5 is on the FRONT, backed by 6. Both are upside down.")
   highlighted = frame.runs().flat_map(row => row.filter(run => run.style.reverse))
   expect highlighted.filter_map(run => run.text.trim().to_int()) == [5, 6]
 }
 
 test "a page that was asked for is followed through changes, until the binder flips away" {
   expect screen_after("g42\r").contains("Sheet 4 of 6")
-  expect screen_after("g5\rf")
-    .contains("Page 5 is on the BACK, with 6 behind it. Both are upright.")
-  expect screen_after("g6\r+").contains("Page 6 is on the BACK, with 5 behind it.")
-  expect not screen_after("g5\r{right}").contains("behind it")
-  expect not screen_after("g70\rp10\r").contains("behind it")
+  expect screen_after("g5\rf").contains("Page 5 is on the BACK, backed by 6. Both are upright.")
+  expect screen_after("g6\r+").contains("Page 6 is on the BACK, backed by 5.")
+  expect not screen_after("g5\r{right}").contains("backed by")
+  expect not screen_after("g70\rp10\r").contains("backed by")
 }
 
 test "b goes to the first blank, if there is one" {
-  expect screen_after("b").contains("Page 71 (blank) is on the BACK, with 72 (blank) behind it.")
+  expect screen_after("b").contains("Page 71 (blank) is on the BACK, backed by 72 (blank).")
   expect screen_after("p64\rb") == screen_after("p64\r")
 }
 
@@ -156,4 +154,17 @@ test "a save's outcome is shown until the next key" {
   session.send_keys(right)
   screen = render(edit session, edit state).text()
   expect screen.contains("Sheet 2 of 6") and not screen.contains("Not saved")
+}
+
+test "a cramped window keeps the sheet, its turn and any question, and drops the other steps" {
+  screen = frame_after("g", size: each((64, 26), (80, 20))).text()
+  expect screen.contains("turn over") and screen.contains("Turn") and screen.contains("which page?")
+  expect screen.contains("to see the other steps") and not screen.contains("Nest")
+  expect frame_after("g", size: (30, 10)).text().contains("which page?")
+}
+
+test "a standard terminal has room for everything about any page of a long book" {
+  layout = Book { pages: 9001, folding: each(Scheme.all), sheets_per_gathering: each(1, 12) }
+  screen = screen_after(each("b", "g9000\r", "g5\r", end), layout)
+  expect screen.contains("Nest") and screen.contains("Blanks") and not screen.contains("…")
 }

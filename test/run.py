@@ -59,7 +59,7 @@ with Session() as session:
     session.press("", until="How many pages?")
     session.press("70\r+", until="Sheet 1 of 6")
     session.press(" ", until="Sheet 2 of 6")
-    session.press("g5\r", until="with 6 behind it")
+    session.press("g5\r", until="backed by 6")
     session.press("s", until="Saved in this folder")
     assert session.exit_code("q") == 0
 check_saved("70pp-octavo-nest2.txt", 96)
