@@ -17,3 +17,15 @@
 5. Jumping to a page shows the sheet that it's on, and tells me truly what's on its back.
 6. The saved text has every sheet just as the screen shows it, and saving never replaces a file
    of mine.
+
+## Other rules that a user would notice
+- The book reads from left to right, with its spine on the left.
+- Blanks all go after the last page. They're numbered on from it, so that the steps and g can name them.
+- The program starts with octavo, one sheet to a gathering. Esc at the opening question keeps 16 pages.
+- Page counts and nestings run from 1 to 10^16. The top is only there to keep the arithmetic in range.
+- Changing the layout keeps the same page in view, or the last page if the book no longer has it.
+- A window that's short of room drops the steps other than the turn, and then the whole sheet.
+- If a save's name is taken, the new file gets a number, as in `70pp-quarto-nest2.2.txt`.
+- A save that takes over a second can be stopped by any key. Keys pressed before that are ignored.
+- A save that's killed outright may leave a hidden `.foldsheet-….part` file, which can be deleted.
+- The exit code is 0 after q, 130 after Ctrl-C, 1 with no terminal and 2 for a bad command line.
