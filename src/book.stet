@@ -102,6 +102,7 @@ pub fn Sheet.page_at(self, panel: Panel) -> Int {
 pub fn Book.page_at(self, place: Place) -> Int {
   require @has(place)
   claim 1 <= result <= @last_page()
+  claim result == paper.place_in_bound_book(@sheet(place.sheet), place.panel)
 
   @sheet(place.sheet).page_at(place.panel)
 }
