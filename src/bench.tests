@@ -1,4 +1,5 @@
 import ./binder
+import ./reading
 import ./scheme { Scheme }
 
 fn text_of(layout: Book) -> Text {
@@ -17,7 +18,9 @@ test "a book that's bound from the text reads in order, upright, with no spare p
   full = sheets_per_gathering * folding.pages_per_sheet
   for pages in 1..=2 * full + 1 {
     layout = Book { pages, folding, sheets_per_gathering, has_thin_end }
-    binder.check_binding(layout, binder.pieces(text_of(layout), "\n{rule}\n")[1..])
+    text = text_of(layout)
+    sections = text.split_text("\n{rule}\n").list()
+    binder.check_binding(layout, sections[1..].map(section => reading.read_sheet(section)))
   }
 }
 

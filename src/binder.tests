@@ -2,8 +2,7 @@
 // binder reads the drawings and obeys the words, and uses none of the program's ideas about where
 // pages go.
 import ./book { Book }
-
-data Page { number: Int, is_upright: Bool, is_blank: Bool }
+import ./reading { Page, ShownSheet, numbers_in }
 
 // One panel's worth of paper, lying on the bench.
 data Leaf { upper: Page, lower: Page }
@@ -11,56 +10,27 @@ data Leaf { upper: Page, lower: Page }
 // A partly folded sheet, as rows of piles. Each pile lists its leaves from the bench upward.
 type Packet = List<List<List<Leaf>>>
 
-fn numbers_in(text: Str) -> List<Int> {
-  text.words().filter_map(word => word.trim_chars(ascii_set(".,")).to_int())
-}
-
-fn read_page(cells: [Text]) -> Page {
-  text = cells.join(" ")
-  [number] = numbers_in(text) else panic("a panel needs one number: {text}")
-  if text.contains("↑") == text.contains("↓") { panic("a panel needs one arrow: {text}") }
-  Page { number, is_upright: text.contains("↑"), is_blank: text.contains("blank") }
-}
-
-// Reads one side's rows of pages. Between the solid edges, the front is part 1 and the back part 3.
-fn read_side(drawing: Str, part: Size) -> List<List<Page>> {
-  lines = drawing.lines().filter(line => line.contains("╎") or line.contains("╌"))
-  var rows = List<List<Page>>()
-  for band in lines.split_where(line => line.contains("╌")) {
-    cells = band.map(line => pieces(pieces(line, "│")[part], "╎"))
-    rows.push(List.filled_by(cells[0].size, column => read_page(cells.map(line => line[column]))))
-  }
-
-  rows
-}
-
-pub fn pieces(text: Str, separator: Str) -> List<Text> {
-  text.split_text(separator).map(piece => copy piece)
-}
-
 // Prints the front, turns the sheet so that the corner mark goes from left to right, and prints the
 // back.
-fn print_sheet(section: Str) -> Packet {
-  expect section.lines().any(line => line.starts_with(" ●─") and line.ends_with("─●"))
-  expect section.contains("Turn   sideways") and section.contains("from BACK up")
-  front = read_side(section, 1)
-  back = read_side(section, 3)
+fn print_sheet(sheet: ShownSheet) -> Packet {
+  expect sheet.steps[0].starts_with("Turn sideways") and sheet.steps[1].contains("from BACK up")
+  back = sheet.back.rows
   List.filled_by(back.size, row => {
-    underneath = front[row].reversed()
+    underneath = sheet.front.rows[row].reversed()
     List.filled_by(back[row].size, column => [
       Leaf { upper: back[row][column], lower: underneath[column] },
     ])
   })
 }
 
-fn Page.inverted(self) -> Page { Page { ..self, is_upright: not @is_upright } }
+fn inverted(page: Page) -> Page { Page { ..page, is_upright: not page.is_upright } }
 
 fn turned_sideways(pile: [Leaf]) -> List<Leaf> {
   pile.reversed().map(leaf => Leaf { upper: leaf.lower, lower: leaf.upper })
 }
 
 fn turned_head_over_heels(pile: [Leaf]) -> List<Leaf> {
-  pile.reversed().map(leaf => Leaf { upper: leaf.lower.inverted(), lower: leaf.upper.inverted() })
+  pile.reversed().map(leaf => Leaf { upper: inverted(leaf.lower), lower: inverted(leaf.upper) })
 }
 
 fn fold(packet: Packet, step: Str) -> Packet {
@@ -77,15 +47,28 @@ fn fold(packet: Packet, step: Str) -> Packet {
   }))
 }
 
+fn are_in_one_pile(packet: Packet, pages: (Int, Int)) -> Bool {
+  packet.any(row => row.any(pile => [pages.0, pages.1].all(page => {
+    pile.any(leaf => leaf.upper.number == page or leaf.lower.number == page)
+  })))
+}
+
 // Returns the pages of a sheet once it's folded, in the order that they're read.
-fn fold_sheet(section: Str) -> List<Page> {
-  var packet = print_sheet(section)
-  steps = section.lines().filter(line => line.contains(" lands on "))
-  for step in steps {
+fn fold_sheet(sheet: ShownSheet) -> List<Page> {
+  var packet = print_sheet(sheet)
+  steps = sheet.steps.filter(step => step.contains(" lands on "))
+  for earlier, step in steps {
+    number = earlier + 1
     packet = fold(packet, step)
     expect packet.any(row => row.any(pile => {
-      numbers_in(step) == [pile[pile.size / 2].lower.number, pile[pile.size / 2 - 1].upper.number]
+      half = pile.size / 2
+      numbers_in(step) == [number, pile[half].lower.number, pile[half - 1].upper.number]
     }))
+
+    // A crease is bent by the fold whose number it has, and not before.
+    for crease in sheet.front.creases + sheet.back.creases {
+      expect crease.fold >= 1 and are_in_one_pile(packet, crease.between) == (crease.fold <= number)
+    }
   }
 
   // The spine is on the right, so the book lies face down and reads from the bench upward.
@@ -95,11 +78,11 @@ fn fold_sheet(section: Str) -> List<Page> {
 }
 
 // Returns each gathering's pages.
-fn bind(sections: [Text]) -> List<List<Page>> {
+fn bind(sheets: [ShownSheet]) -> List<List<Page>> {
   var gatherings = List<List<Page>>()
-  for earlier_sheets, section in sections {
-    pages = fold_sheet(section)
-    nest = section.lines().first_where(line => line.starts_with("Nest")) else panic("no nesting")
+  for earlier_sheets, sheet in sheets {
+    pages = fold_sheet(sheet)
+    nest = sheet.steps.first_where(step => step.starts_with("Nest")) else panic("no nesting")
     expect numbers_in(nest)[0] == pages[0].number
     if not nest.contains("into sheet") {
       gatherings.push(pages)
@@ -116,8 +99,8 @@ fn bind(sections: [Text]) -> List<List<Page>> {
   gatherings
 }
 
-pub fn check_binding(layout: Book, sections: [Text]) {
-  gatherings = bind(sections)
+pub fn check_binding(layout: Book, sheets: [ShownSheet]) {
+  gatherings = bind(sheets)
   pages = gatherings.flat_map(gathering => gathering)
   expect pages.size >= layout.pages
   for before, page in pages {

@@ -1,0 +1,137 @@
+// Reads a sheet's drawing and its steps off the screen or the saved text, for the tests. It goes by
+// the lines and marks alone, so the drawing can be of any size and in any position.
+
+pub data Page { number: Int, is_upright: Bool, is_blank: Bool }
+
+// A dashed line between two pages, and the number that's written at its end.
+pub data Crease { fold: Int, between: (Int, Int) }
+
+// One side of a sheet. Its rows run from the top, and each row from the left.
+pub data SideDrawing { rows: List<List<Page>>, creases: List<Crease> }
+
+pub data ShownSheet { front: SideDrawing, back: SideDrawing, steps: List<Text> }
+
+type Picture { lines: List<List<Char>> }
+
+// Returns the words in a rectangle. The ends are left out, and may be beyond the text.
+fn Picture.words(self, left: Int, right: Int, top: Int, bottom: Int) -> Text {
+  var text = ""
+  for line in @lines[top..bottom] {
+    for x in left..min(right, line.size) { text.push_char(line[x]) }
+    text.push(' ')
+  }
+
+  single_spaced(text)
+}
+
+fn Picture.cell(self, x: Int, y: Int) -> Char { @lines[y].get(x) else ' ' }
+
+fn Picture.row_with(self, mark: Char) -> Int {
+  @lines.find_where(line => line.has(mark)) else panic("there's no {mark} in the drawing")
+}
+
+fn positions(from: Int, to: Int, is_wanted: fn(Int) -> Bool) -> List<Int> {
+  List.filled_by(to - from, offset => from + offset).filter(at => is_wanted(at))
+}
+
+fn single_spaced(text: Str) -> Text { text.words().list().join(" ") }
+
+pub fn numbers_in(text: Str) -> List<Int> {
+  digits = text.bytes.chunks_by(byte => byte.is_digit())
+  digits.filter_map(run => run.parse_digits(10)).map(number => Int(number))
+}
+
+// Returns the text with a # in place of each number.
+pub fn wording(text: Str) -> Text {
+  var words = ""
+  for letter in text.chars {
+    if not letter.is_digit() {
+      words.push_char(letter)
+    } else if not words.ends_with("#") {
+      words.push('#')
+    }
+  }
+
+  words
+}
+
+// The arrow has to be at the end of the panel that it points to.
+fn read_page(words: Str) -> Page {
+  shape = wording(words)
+  expect ["↑ #", "↑ # blank", "# ↓", "blank # ↓"].any(known => shape == known)
+  Page {
+    number: numbers_in(words)[0],
+    is_upright: words.contains("↑"),
+    is_blank: words.contains("blank"),
+  }
+}
+
+fn Picture.fold_number(self, x: Int, y: Int) -> Int {
+  label = @words(x - 1, x + 2, y, y + 1)
+  expect wording(label) == "(#)"
+  numbers_in(label)[0]
+}
+
+fn Picture.read_side(self, left: Int, right: Int, top: Int, bottom: Int) -> SideDrawing {
+  xs = [left] + positions(left, right, x => @cell(x, top + 1) == '╎') + [right]
+  ys = [top] + positions(top, bottom, y => @cell(left + 2, y) == '╌') + [bottom]
+  rows = List.filled_by(ys.size - 1, row => List.filled_by(xs.size - 1, column => {
+    read_page(@words(xs[column] + 1, xs[column + 1], ys[row] + 1, ys[row + 1]))
+  }))
+
+  marked_edge = if @cell(left, top) == '●' { left } else { right }
+  var creases = List<Crease>()
+  for row, pages in rows {
+    for column, page in pages {
+      if column > 0 {
+        between = (pages[column - 1].number, page.number)
+        creases.push(Crease { fold: @fold_number(xs[column], top), between })
+      }
+
+      if row > 0 {
+        between = (rows[row - 1][column].number, page.number)
+        creases.push(Crease { fold: @fold_number(marked_edge, ys[row]), between })
+      }
+    }
+  }
+
+  SideDrawing { rows, creases }
+}
+
+// A step begins with its label, and goes on until the next label or the rule below the steps.
+fn read_steps(lines: [Str]) -> List<Text> {
+  labels = ["Turn ", "Fold ", "(#) ", "Nest ", "Blanks ", "Make the window "]
+  var steps = List<Text>()
+  for line in lines {
+    if line.contains("──") { break }
+
+    words = single_spaced(line)
+    if labels.any(label => wording(words).starts_with(label)) {
+      steps.push(words)
+    } else if not words.is_empty() {
+      edit step = steps[steps.size - 1]
+      step.add(if step.ends_with("–") { words } else { " {words}" })
+    }
+  }
+
+  steps
+}
+
+// This fails the test unless both sides are there whole, with the sign and the marks for the turn.
+pub fn read_sheet(text: Str) -> ShownSheet {
+  lines = text.lines()
+  picture = Picture { lines: lines.map(line => line.char_list()) }
+  (top, bottom) = (picture.row_with('●'), picture.row_with('└'))
+  corners = positions(0, picture.lines[bottom].size, x => picture.cell(x, bottom) is '└' | '┘')
+  [front_left, front_right, back_left, back_right] = corners else panic("a side is cut off")
+
+  expect picture.words(front_left, front_right, top - 1, top) == "FRONT"
+  expect picture.words(back_left, back_right, top - 1, top) == "BACK"
+  expect picture.words(front_right + 1, back_left, top, bottom) == "turn over ════════▶ sideways"
+  expect corners.map(x => picture.cell(x, top)) == ['●', '┐', '┌', '●']
+  ShownSheet {
+    front: picture.read_side(front_left, front_right, top, bottom),
+    back: picture.read_side(back_left, back_right, top, bottom),
+    steps: read_steps(lines[bottom + 1..]),
+  }
+}
