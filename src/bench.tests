@@ -1,5 +1,4 @@
 import ./binder
-import ./reading
 import ./scheme { Scheme }
 
 fn text_of(layout: Book) -> Text {
@@ -18,9 +17,7 @@ test "a book that's bound from the text reads in order, upright, with no spare p
   full = sheets_per_gathering * folding.pages_per_sheet
   for pages in 1..=2 * full + 1 {
     layout = Book { pages, folding, sheets_per_gathering, has_thin_end }
-    text = text_of(layout)
-    sections = text.split_text("\n{rule}\n").list()
-    binder.check_binding(layout, sections[1..].map(section => reading.read_sheet(section)))
+    binder.check_saved_text(layout, text_of(layout))
   }
 }
 

@@ -1,8 +1,13 @@
 // A binder for the tests, who makes a book from what the program shows, as a person would. The
 // binder reads the drawings and obeys the words, and uses none of the program's ideas about where
 // pages go.
+//
+// Steps have to match word for word, since one changed word can turn a step into its opposite. To
+// reword a step, teach the binder to do what the new words say.
 import ./book { Book }
-import ./reading { Page, ShownSheet, numbers_in }
+import ./reading { Page, ShownSheet, numbers_in, wording }
+
+pub const turn_step = "Turn sideways, like a book's page. The top edge stays on top; ● goes right."
 
 // One panel's worth of paper, lying on the bench.
 data Leaf { upper: Page, lower: Page }
@@ -13,7 +18,8 @@ type Packet = List<List<List<Leaf>>>
 // Prints the front, turns the sheet so that the corner mark goes from left to right, and prints the
 // back.
 fn print_sheet(sheet: ShownSheet) -> Packet {
-  expect sheet.steps[0].starts_with("Turn sideways") and sheet.steps[1].contains("from BACK up")
+  expect sheet.steps[0] == turn_step
+  expect sheet.steps[1] == "Fold this sheet by itself, from BACK up with ● at the top right:"
   back = sheet.back.rows
   List.filled_by(back.size, row => {
     underneath = sheet.front.rows[row].reversed()
@@ -33,14 +39,14 @@ fn turned_head_over_heels(pile: [Leaf]) -> List<Leaf> {
   pile.reversed().map(leaf => Leaf { upper: inverted(leaf.lower), lower: inverted(leaf.upper) })
 }
 
-fn fold(packet: Packet, step: Str) -> Packet {
-  if step.contains("right half over onto the left") {
+fn fold(packet: Packet, motion: Str) -> Packet {
+  if motion == "(#) right half over onto the left" {
     return packet.map(row => List.filled_by(row.size / 2, column => {
       row[column] + turned_sideways(row[row.size - 1 - column])
     }))
   }
 
-  expect step.contains("top half down onto the bottom")
+  expect motion == "(#) top half down onto the bottom"
   half = packet.size / 2
   List.filled_by(half, row => List.filled_by(packet[0].size, column => {
     packet[half + row][column] + turned_head_over_heels(packet[half - 1 - row][column])
@@ -56,10 +62,14 @@ fn are_in_one_pile(packet: Packet, pages: (Int, Int)) -> Bool {
 // Returns the pages of a sheet once it's folded, in the order that they're read.
 fn fold_sheet(sheet: ShownSheet) -> List<Page> {
   var packet = print_sheet(sheet)
-  steps = sheet.steps.filter(step => step.contains(" lands on "))
+  steps = sheet.steps[2..sheet.steps.size - 1]
   for earlier, step in steps {
     number = earlier + 1
-    packet = fold(packet, step)
+    words = wording(step)
+    (motion, check) = words.cut(',')
+    spine = if number == steps.size { " It's the spine." } else { "" }
+    expect check == " so # lands on #.{spine}"
+    packet = fold(packet, motion)
     expect packet.any(row => row.any(pile => {
       half = pile.size / 2
       numbers_in(step) == [number, pile[half].lower.number, pile[half - 1].upper.number]
@@ -73,47 +83,123 @@ fn fold_sheet(sheet: ShownSheet) -> List<Page> {
 
   // The spine is on the right, so the book lies face down and reads from the bench upward.
   expect packet.size == 1 and packet[0].size == 1
-  expect steps[steps.size - 1].contains("right half") and steps[steps.size - 1].contains("spine")
+  expect steps[steps.size - 1].contains("right half")
   packet[0][0].flat_map(leaf => [leaf.lower, leaf.upper])
 }
 
-// Returns each gathering's pages.
-fn bind(sheets: [ShownSheet]) -> List<List<Page>> {
-  var gatherings = List<List<Page>>()
-  for earlier_sheets, sheet in sheets {
+// Folded sheets, one inside another, with the first page on top and the spine on the left.
+data Gathering { sheets: List<Int>, pages: List<Page> }
+
+// Says which two pages face each other where the gathering falls open.
+fn Gathering.opening(self) -> Text {
+  middle = @pages.size / 2
+  "between {@pages[middle - 1].number} and {@pages[middle].number}"
+}
+
+fn bind(sheets: [ShownSheet]) -> List<Gathering> {
+  var gatherings = List<Gathering>()
+  for earlier, sheet in sheets {
+    number = earlier + 1
     pages = fold_sheet(sheet)
-    nest = sheet.steps.first_where(step => step.starts_with("Nest")) else panic("no nesting")
-    expect numbers_in(nest)[0] == pages[0].number
-    if not nest.contains("into sheet") {
-      gatherings.push(pages)
+    hold = "with {pages[0].number} on top, spine left"
+    if goes_inside(sheet) {
+      edit around = gatherings[gatherings.size - 1]
+      expect nest_step(sheet) == "Nest {hold}: into sheet {earlier}, {around.opening()}."
+      middle = around.pages.size / 2
+      around.pages = around.pages[..middle] + pages + around.pages[middle..]
+      around.sheets.push(number)
       continue
     }
 
-    edit around = gatherings[gatherings.size - 1]
-    middle = around.size / 2
-    expect numbers_in(nest)[1..]
-      == [earlier_sheets, around[middle - 1].number, around[middle].number]
-    around = around[..middle] + pages + around[middle..]
+    outermost = Gathering { sheets: [number], pages }
+    if sheets.get(earlier + 1) is some(next) and goes_inside(next) {
+      expect nest_step(sheet) == "Nest {hold}: sheet {number + 1} goes in {outermost.opening()}."
+    } else {
+      expect nest_step(sheet) == "Nest nothing: {hold}, this is the whole gathering."
+    }
+
+    gatherings.push(outermost)
   }
 
   gatherings
 }
 
-pub fn check_binding(layout: Book, sheets: [ShownSheet]) {
+fn nest_step(sheet: ShownSheet) -> Str { sheet.steps[sheet.steps.size - 1] }
+fn goes_inside(sheet: ShownSheet) -> Bool { nest_step(sheet).contains("into sheet") }
+
+fn check_titles(sheets: [ShownSheet], gatherings: [Gathering]) {
+  for earlier, gathering in gatherings {
+    pages = span("page", gathering.pages.map(page => page.number))
+    for outer, number in gathering.sheets {
+      place: Text = match (outer, gathering.sheets.size - 1 - outer) {
+        (0, 0) => ""
+        (0, _) => " · outermost"
+        (_, 0) => " · innermost"
+        else => " · inside {outer.with_noun("other")}"
+      }
+
+      which = "gathering {earlier + 1} of {gatherings.size} ({pages})"
+      expect sheets[number - 1].title == "Sheet {number} of {sheets.size} · {which}{place}"
+    }
+  }
+}
+
+// Names a run of numbers that has no gaps.
+fn span(noun: Str, numbers: [Int]) -> Text {
+  (first, last) = (numbers[0], numbers[numbers.size - 1])
+  expect last - first + 1 == numbers.size
+  if first == last { "{noun} {first}" } else { "{noun}s {first}–{last}" }
+}
+
+// Says where the panels that are marked blank have ended up.
+fn blanks_found(sheets: [ShownSheet], book: [Page]) -> Text {
+  pages = book.filter(page => page.is_blank).map(page => page.number)
+  if pages.is_empty() { return "Blanks none." }
+
+  var with_blanks = List<Int>()
+  for earlier, sheet in sheets {
+    rows = sheet.front.rows + sheet.back.rows
+    if rows.any(row => row.any(page => page.is_blank)) { with_blanks.push(earlier + 1) }
+  }
+
+  "Blanks {pages.size} at the end: {span("page", pages)}, {span("sheet", with_blanks)}."
+}
+
+// Binds the sheets with the first gathering on top, and reads the book. `blanks_line` is what the
+// program said about the blanks.
+pub fn check_binding(layout: Book, sheets: [ShownSheet], blanks_line: Str) {
   gatherings = bind(sheets)
-  pages = gatherings.flat_map(gathering => gathering)
+  pages = gatherings.flat_map(gathering => gathering.pages)
   expect pages.size >= layout.pages
   for before, page in pages {
     expect page == Page { number: before + 1, is_upright: true, is_blank: before >= layout.pages }
   }
 
   full = layout.sheets_per_gathering * layout.folding.pages_per_sheet
-  expect gatherings[..gatherings.size - 1].all(gathering => gathering.size == full)
-  last = gatherings[gatherings.size - 1]
+  expect gatherings[..gatherings.size - 1].all(gathering => gathering.pages.size == full)
+  last = gatherings[gatherings.size - 1].pages
   blanks = last.count(page => page.is_blank)
   if layout.has_thin_end {
     expect last.size <= full and blanks < layout.folding.pages_per_sheet
   } else {
     expect last.size == full and blanks < full
   }
+
+  check_titles(sheets, gatherings)
+  expect blanks_line == blanks_found(sheets, pages)
+}
+
+// The text's legend has to describe the marks as the binder reads them, and stack as the binder
+// does.
+pub fn check_saved_text(layout: Book, text: Str) {
+  saved = reading.read_saved(text)
+  expect saved.legend
+    == [
+      "Each arrow points to the head of its page.",
+      "Dashed lines are folds, numbered in order.",
+      "● is the same corner of the paper on both sides.",
+      "Once the sheets are nested, stack the gatherings in order, the first on top.",
+    ].join(" ")
+
+  check_binding(layout, saved.sheets, saved.blanks_line)
 }

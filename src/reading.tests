@@ -9,7 +9,7 @@ pub data Crease { fold: Int, between: (Int, Int) }
 // One side of a sheet. Its rows run from the top, and each row from the left.
 pub data SideDrawing { rows: List<List<Page>>, creases: List<Crease> }
 
-pub data ShownSheet { front: SideDrawing, back: SideDrawing, steps: List<Text> }
+pub data ShownSheet { title: Text, front: SideDrawing, back: SideDrawing, steps: List<Text> }
 
 type Picture { lines: List<List<Char>> }
 
@@ -35,6 +35,9 @@ fn positions(from: Int, to: Int, is_wanted: fn(Int) -> Bool) -> List<Int> {
 }
 
 fn single_spaced(text: Str) -> Text { text.words().list().join(" ") }
+
+// Joins lines that were wrapped, at a space or after the dash in a range.
+pub fn unwrapped(lines: [Str]) -> Text { single_spaced(lines.join(" ")).replace("– ", "–") }
 
 pub fn numbers_in(text: Str) -> List<Int> {
   digits = text.bytes.chunks_by(byte => byte.is_digit())
@@ -110,7 +113,7 @@ fn read_steps(lines: [Str]) -> List<Text> {
       steps.push(words)
     } else if not words.is_empty() {
       edit step = steps[steps.size - 1]
-      step.add(if step.ends_with("–") { words } else { " {words}" })
+      step = unwrapped([step, words])
     }
   }
 
@@ -129,9 +132,24 @@ pub fn read_sheet(text: Str) -> ShownSheet {
   expect picture.words(back_left, back_right, top - 1, top) == "BACK"
   expect picture.words(front_right + 1, back_left, top, bottom) == "turn over ════════▶ sideways"
   expect corners.map(x => picture.cell(x, top)) == ['●', '┐', '┌', '●']
+  heading = unwrapped(lines[..top - 1])
   ShownSheet {
+    title: heading[heading.find_bytes("Sheet ") else panic("the sheet has no title")..],
     front: picture.read_side(front_left, front_right, top, bottom),
     back: picture.read_side(back_left, back_right, top, bottom),
     steps: read_steps(lines[bottom + 1..]),
+  }
+}
+
+pub data SavedText { title: Text, blanks_line: Text, legend: Text, sheets: List<ShownSheet> }
+
+pub fn read_saved(text: Str) -> SavedText {
+  sections = text.split_text("\n{"─".repeat(78)}\n").list()
+  preface = sections[0].lines()
+  SavedText {
+    title: preface[0],
+    blanks_line: single_spaced(preface[1]),
+    legend: unwrapped(preface[2..]),
+    sheets: sections[1..].map(section => read_sheet(section)),
   }
 }
