@@ -1,4 +1,5 @@
 import ./binder
+import ./reading
 import ./scheme { Scheme }
 
 fn text_of(layout: Book) -> Text {
@@ -18,6 +19,12 @@ test "a book that's bound from the text reads in order, upright, with no spare p
   for pages in 1..=2 * full + 1 {
     layout = Book { pages, folding, sheets_per_gathering, has_thin_end }
     binder.check_saved_text(layout, text_of(layout))
+  }
+}
+
+test "any sheet of any book folds into its own pages" (layout: Book, choice: Size) {
+  for index in [choice % layout.sheet_count(), layout.sheet_count() - 1] {
+    binder.check_sheet(layout, index, reading.read_sheet(sheet_text(layout, index)))
   }
 }
 

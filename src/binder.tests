@@ -203,3 +203,26 @@ pub fn check_saved_text(layout: Book, text: Str) {
 
   check_binding(layout, saved.sheets, saved.blanks_line)
 }
+
+// Folds one sheet of a book that may be too long to bind, and checks that it has the right pages.
+pub fn check_sheet(layout: Book, index: Int, sheet: ShownSheet) {
+  whole = layout.folding.pages_per_sheet
+  nest = layout.sheets_per_gathering
+  pages_before = index / nest * nest * whole
+  sheets_needed = (layout.pages - pages_before).ceil_div(whole)
+  gathering_size = if layout.has_thin_end { min(nest, sheets_needed) } else { nest }
+  outer_sheets = index % nest
+  inner_sheets = gathering_size - outer_sheets - 1
+
+  pages = fold_sheet(sheet)
+  expect pages.size == whole and sheet.title.starts_with("Sheet {index + 1} of ")
+  var number = pages_before + outer_sheets * whole / 2
+  for before, page in pages {
+    if before == whole / 2 { number += inner_sheets * whole }
+    number += 1
+    expect page == Page { number, is_upright: true, is_blank: number > layout.pages }
+  }
+
+  expect nest_step(sheet).contains("with {pages[0].number} on top, spine left")
+  expect goes_inside(sheet) == (outer_sheets > 0)
+}

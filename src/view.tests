@@ -1,4 +1,7 @@
 // A Session runs the view with no terminal.
+import ./bench
+import ./binder
+import ./reading { Screen }
 import ./scheme { Scheme }
 
 const up = "\x1b[A"
@@ -21,6 +24,100 @@ fn frame_after(keys: Str, layout: Book = octavos, size: (Int, Int) = (80, 24)) -
 }
 
 fn screen_after(keys: Str, layout: Book = octavos) -> Text { frame_after(keys, layout).text() }
+
+fn read_after(keys: Str, layout: Book, size: (Int, Int) = (80, 24)) -> Screen {
+  reading.read_screen(frame_after(keys, layout, size).text())
+}
+
+// Returns the screen for each sheet, flipping to the right until nothing changes.
+fn flip_through(layout: Book, size: (Int, Int)) -> List<Screen> {
+  var state = App.new(layout), session = ui.Session.new(size), screens = List<Screen>()
+  loop {
+    screen = reading.read_screen(render(edit session, edit state).text())
+    if screens.last() == screen { return screens }
+    screens.push(screen)
+    session.send_keys(right)
+  }
+}
+
+fn check_screens(layout: Book, size: (Int, Int)) {
+  var text = ""
+  bench.write(layout, piece => text.add(piece))
+  saved = reading.read_saved(text)
+
+  screens = flip_through(layout, size)
+  sheets = screens.map(screen => screen.sheet)
+  binder.check_binding(layout, sheets, saved.blanks_line)
+  expect sheets == saved.sheets
+  for screen in screens {
+    expect screen.title == saved.title
+    expect screen.blanks_line is some(line) and line.cut_text(" Press t").0 == saved.blanks_line
+  }
+}
+
+test "a book that's bound from the screen reads in order, and the saved text has the same sheets" {
+  set_time_limit(120s)
+  folding = each(Scheme.all)
+  sheets_per_gathering = each(1, 2, 3)
+  has_thin_end = each(false, true)
+
+  // The narrow window wraps the steps, and the large ones have taller panels than the text has.
+  size = each((80, 24), (64, 36), (120, 40), (240, 75))
+  full = sheets_per_gathering * folding.pages_per_sheet
+  for pages in [1, full - 1, full, full + 2, 2 * full + folding.pages_per_sheet / 2 + 1] {
+    check_screens(Book { pages, folding, sheets_per_gathering, has_thin_end }, size)
+  }
+}
+
+const roomy = (240, 75)
+
+// A window may drop every step but the turn, or the whole sheet, but only if it says so.
+fn check_window(keys: Str, layout: Book, size: (Int, Int), whole: Screen) {
+  text = frame_after(keys, layout, size).text()
+  if not ["╎", "│", "●"].any(mark => text.contains(mark)) {
+    expect size.0 < whole_width(layout) or size.1 < 30
+    return
+  }
+
+  screen = reading.read_screen(text)
+  if screen.blanks_line is none {
+    steps: List<Text> = [binder.turn_step, "Make the window larger to see the other steps."]
+    expect screen.sheet == reading.ShownSheet { ..whole.sheet, steps }
+  } else {
+    expect screen == whole
+  }
+}
+
+fn whole_width(layout: Book) -> Int {
+  diagram.total_width(layout.folding, diagram.smallest_panel(layout))
+}
+
+test "the size of the window never changes what a sheet says" {
+  set_time_limit(120s)
+  layout = Book { pages: 100, folding: each(Scheme.all), sheets_per_gathering: 3 }
+  keys = "{end}"
+  whole = read_after(keys, layout, roomy)
+  if each(false, true) {
+    rows = each(16, 24, 40)
+    for columns in 30..=130 { check_window(keys, layout, (columns, rows), whole) }
+  } else {
+    columns = each(40, 63, 80, 160)
+    for rows in 5..=70 { check_window(keys, layout, (columns, rows), whole) }
+  }
+}
+
+test "any sheet of any book is shown with its own pages and steps" (
+  layout: Book,
+  choice: Size,
+  extra_columns: u8,
+  extra_rows: u8,
+) {
+  index = choice % layout.sheet_count()
+  keys = "g{layout.sheet(index).book_page(1)}\r"
+  whole = read_after(keys, layout, roomy)
+  binder.check_sheet(layout, index, whole.sheet)
+  check_window(keys, layout, (whole_width(layout) + extra_columns, 10 + extra_rows / 4), whole)
+}
 
 test "a standard terminal shows a whole sheet, its steps and the keys" {
   screen = screen_after("", Book { ..octavos, pages: 9999, folding: each(Scheme.all) })
