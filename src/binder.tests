@@ -29,6 +29,19 @@ fn print_sheet(sheet: ShownSheet) -> Packet {
   })
 }
 
+// Returns the side that a page is printed on, the page, and the one on the back of it.
+pub fn find_leaf(sheet: ShownSheet, number: Int) -> (Text, Page, Page) {
+  for row in print_sheet(sheet) {
+    for pile in row {
+      leaf = pile[0]
+      if leaf.lower.number == number { return ("FRONT", leaf.lower, leaf.upper) }
+      if leaf.upper.number == number { return ("BACK", leaf.upper, leaf.lower) }
+    }
+  }
+
+  panic("page {number} isn't on {sheet.title}")
+}
+
 fn inverted(page: Page) -> Page { Page { ..page, is_upright: not page.is_upright } }
 
 fn turned_sideways(pile: [Leaf]) -> List<Leaf> {

@@ -176,6 +176,37 @@ test "which page is on the back of page five, and is it upside down?" {
   expect highlighted.filter_map(run => run.text.trim().to_int()) == [5, 6]
 }
 
+fn name_of(page: reading.Page) -> Text {
+  if page.is_blank { "{page.number} (blank)" } else { "{page.number}" }
+}
+
+// The page has to be in the drawing, and the answer and the highlights have to agree with it.
+fn check_answer(frame: tui.Frame, number: Int) {
+  screen = reading.read_screen(frame.text())
+  (side, page, behind) = binder.find_leaf(screen.sheet, number)
+  expect page.is_upright == behind.is_upright
+  facing = if page.is_upright { "upright" } else { "upside down" }
+  expect screen.footer.starts_with(
+    "Page {name_of(page)} is on the {side}, backed by {name_of(behind)}. Both are {facing}."
+  )
+
+  highlighted = frame.runs().flat_map(row => row.filter(run => run.style.reverse))
+  expect highlighted.filter_map(run => run.text.trim().to_int()).sorted()
+    == [page.number, behind.number].sorted()
+}
+
+test "going to each page of a book tells truly where it is and what's on its back" {
+  layout = Book {
+    pages: 53,
+    folding: each(Scheme.all),
+    sheets_per_gathering: each(1, 3),
+    has_thin_end: each(false, true),
+  }
+
+  for page in 1..=layout.last_page() { check_answer(frame_after("g{page}\r", layout), page) }
+  check_answer(frame_after("b", layout), 54)
+}
+
 test "a page that was asked for is followed through changes, until the binder flips away" {
   expect screen_after("g42\r").contains("Sheet 4 of 6")
   expect screen_after("g5\rf").contains("Page 5 is on the BACK, backed by 6. Both are upright.")
@@ -216,8 +247,7 @@ test "the largest book can be flipped through" {
 
 test "any page that's asked for is drawn on the sheet in view" (layout: Book, choice: Size) {
   page = choice % layout.last_page() + 1
-  screen = frame_after("g{page}\r", layout, (200, 40)).text()
-  expect screen.lines().any(line => line.contains("╎") and line.contains(" {page} "))
+  check_answer(frame_after("g{page}\r", layout, (200, 40)), page)
 }
 
 test "no keys can hide the sheet" (choices: List<u8>) {
