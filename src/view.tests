@@ -153,6 +153,19 @@ test "a thin last gathering is offered only when it saves blanks" {
   expect not screen_after("-").contains("Press t")
 }
 
+test "t leaves as many blanks as the screen offered" {
+  folding = each(Scheme.all)
+  for pages in 1..=3 * folding.pages_per_sheet {
+    layout = Book { pages, folding, sheets_per_gathering: 3 }
+    full = read_after("", layout).blanks_line else panic("there's room for the blanks")
+    thin = read_after("t", layout).blanks_line else panic("there's room for the blanks")
+    left_over = reading.numbers_in(thin).first()
+    offer = if left_over is some(count) { "only {count}." } else { "none." }
+    expect full == thin or full.ends_with(" Press t for {offer}")
+    expect not thin.contains("Press t")
+  }
+}
+
 test "in a window of any size, a sheet is shown whole with its turn, or not at all" (
   layout: Book,
   columns: u8,
@@ -272,6 +285,150 @@ test "no keys can hide the sheet" (choices: List<u8>) {
   ]
   typed = choices.first_items(60).map(choice => keys[choice % keys.size]).join("")
   expect frame_after(typed, size: (200, 40)).text().contains("turn over")
+}
+
+type SmallCount = Int where 1 <= it <= 70
+
+type Action =
+  | next_sheet
+  | next_sheet_by_space
+  | previous_sheet
+  | next_gathering(by_page_key: Bool)
+  | previous_gathering(by_page_key: Bool)
+  | first_sheet
+  | last_sheet
+  | go_to(SmallCount)
+  | first_blank
+  | set_pages(SmallCount)
+  | set_nesting(SmallCount)
+  | nest_more(is_shifted: Bool)
+  | nest_fewer
+  | next_folding
+  | toggle_thin
+
+type Actions = List<Action> where it.size <= 30
+
+fn Action.keys(self) -> Text {
+  match self {
+    :next_sheet => right
+    :next_sheet_by_space => " "
+    :previous_sheet => left
+    :next_gathering(by_page_key) => if by_page_key { "\x1b[6~" } else { down }
+    :previous_gathering(by_page_key) => if by_page_key { "\x1b[5~" } else { up }
+    :first_sheet => home
+    :last_sheet => end
+    :go_to(page) => "g{page}\r\x1b"  // Esc closes the question if the page was refused.
+    :first_blank => "b"
+    :set_pages(count) => "p{count}\r"
+    :set_nesting(count) => "n{count}\r"
+    :nest_more(is_shifted) => if is_shifted { "+" } else { "=" }
+    :nest_fewer => "-"
+    :next_folding => "f"
+    :toggle_thin => "t"
+  }
+}
+
+// What README.md and NOTES.md say that the keys do, over a plain list of each sheet's pages.
+data Model { layout: Book, page: Int = 1, is_asked_for: Bool = false }
+
+// Hands out each gathering's pages from both of its ends, starting with the outermost sheet.
+fn Model.sheets(self) -> List<List<Int>> {
+  whole = @layout.folding.pages_per_sheet
+  var sheets = List<List<Int>>()
+  while sheets.size * whole < @layout.pages {
+    var size = Int(@layout.sheets_per_gathering)
+    while @layout.has_thin_end and (sheets.size + size - 1) * whole >= @layout.pages { size -= 1 }
+
+    pages = List.filled_by(size * whole, before => sheets.size * whole + before + 1)
+    halves = pages.chunks(whole / 2).list()
+    for outer in 0..size { sheets.push(halves[outer] + halves[halves.size - 1 - outer]) }
+  }
+
+  sheets
+}
+
+fn Model.sheet(self) -> Int {
+  @sheets().find_where(pages => pages.has(@page)) else panic("the page is on no sheet")
+}
+
+fn Model.last_page(self) -> Int { @sheets().sum(pages => pages.size) }
+
+fn Model.show(edit self, sheet: Int) {
+  @page = @sheets()[sheet][0]
+  @is_asked_for = false
+}
+
+fn Model.go_to(edit self, page: Int) {
+  if page > @last_page() { return }
+  @page = page
+  @is_asked_for = true
+}
+
+fn Model.act(edit self, action: Action) {
+  (sheet, last, nest) = (@sheet(), @sheets().size - 1, Int(@layout.sheets_per_gathering))
+  outermost = sheet - sheet % nest
+  match action {
+    :next_sheet | :next_sheet_by_space => @show(min(sheet + 1, last))
+    :previous_sheet => @show(max(sheet - 1, 0))
+    :next_gathering(_) => if outermost + nest <= last { @show(outermost + nest) }
+    :previous_gathering(_) => if outermost > 0 { @show(outermost - nest) }
+    :first_sheet => @show(0)
+    :last_sheet => @show(last)
+    :go_to(page) => @go_to(page)
+    :first_blank => @go_to(@layout.pages + 1)
+    :set_pages(count) => @layout.pages = count
+    :set_nesting(count) => @layout.sheets_per_gathering = count
+    :nest_more(_) => @layout.sheets_per_gathering = nest + 1
+    :nest_fewer => @layout.sheets_per_gathering = max(nest - 1, 1)
+    :next_folding => @layout.folding = Scheme.all[(Int(@layout.folding) + 1) % 3]
+    :toggle_thin => @layout.has_thin_end = not @layout.has_thin_end
+  }
+
+  if @page > @last_page() {
+    @page = @last_page()
+    @is_asked_for = false
+  }
+}
+
+fn check_actions(actions: [Action]) {
+  var model = Model { layout: octavos }
+  var state = App.new(octavos), session = ui.Session.new((100, 30))
+  for action in actions {
+    model.act(action)
+    session.send_keys(action.keys(), uses_alt: false)
+    frame = render(edit session, edit state)
+    expect (state.layout, state.page) == (model.layout, model.page)
+
+    screen = reading.read_screen(frame.text())
+    binder.check_sheet(model.layout, model.sheet(), screen.sheet)
+    expect screen.footer.contains("backed by") == model.is_asked_for
+    if model.is_asked_for { check_answer(frame, model.page) }
+  }
+}
+
+test "after any keys, the screen shows the sheet that a plain model expects" (actions: Actions) {
+  check_actions(actions)
+}
+
+test "every key does what the model says, from a blank in a thin last gathering" {
+  action: Action = each(
+    :next_sheet,
+    :next_sheet_by_space,
+    :previous_sheet,
+    :next_gathering(each(false, true)),
+    :previous_gathering(each(false, true)),
+    :first_sheet,
+    :last_sheet,
+    :go_to(9),
+    :set_pages(each(3, 67)),
+    :set_nesting(4),
+    :nest_more(each(false, true)),
+    :nest_fewer,
+    :next_folding,
+    :toggle_thin,
+  )
+
+  check_actions([:toggle_thin, :first_blank, action, :first_sheet, action])
 }
 
 test "a save's outcome is shown until the next key" {
