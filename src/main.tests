@@ -2,6 +2,9 @@
 import sockets { FakeSignals }
 import system { FakeDisk, FakeEnv, FakeLog, FakeStdin, FakeStdout }
 import unix { FakeTerminal }
+import extra/tui
+import ./binder
+import ./reading
 
 with Env = FakeEnv.new(),
   Fs, Disk, FileInfo, FileControl = FakeDisk.new(),
@@ -60,6 +63,40 @@ test "s saves the layout that's on the screen" {
   Stdin.after(3s, "q")
   expect main() == 0 and Stdout.out.contains("Saved in this folder as 20pp-folio-nest1.txt")
   expect io.read_text("20pp-folio-nest1.txt").contains("Sheet 5 of 5")
+}
+
+// Returns what a terminal would have shown just before the program gave it back.
+fn last_screen() -> reading.Screen {
+  var pane = tui.Pane.new(tui.Dimension(Terminal.columns), tui.Dimension(Terminal.rows), 0)
+  _ = pane.push(Stdout.out.cut_bytes("\x1b[?1049l").0)
+  reading.read_screen(pane.frame(0).text())
+}
+
+test "the file binds into the book that the keys chose, and has the sheet that the terminal shows" {
+  run_as_written()
+  Stdin.after(1s, "35\rffn3\rt")
+  Terminal.after(2s, each(80, 150), each(24, 50))
+  Stdin.after(3s, "g30\rs")
+  Stdin.after(4s, "q")
+  expect main() == 0
+
+  text = io.read_text("35pp-quarto-nest3-thin.txt")
+  binder.check_saved_text(
+    Book { pages: 35, folding: :quarto, sheets_per_gathering: 3, has_thin_end: true },
+    text,
+  )
+
+  (screen, saved) = (last_screen(), reading.read_saved(text))
+  expect screen.title == saved.title and screen.sheet == saved.sheets[4]
+  expect screen.footer.starts_with("Saved in this folder as 35pp-quarto-nest3-thin.txt ")
+}
+
+test "a key that comes right behind s doesn't change what's saved" {
+  run_as_written()
+  Env.arguments = ["20"]
+  Stdin.after(1s, "sf")
+  Stdin.after(3s, "q")
+  expect main() == 0 and io.list_names(".") == ["20pp-octavo-nest1.txt"]
 }
 
 test "a save that fails says why, and the program carries on" {

@@ -19,10 +19,39 @@ test "the file is named after the layout, and is all that's left" {
 }
 
 test "a file or a folder that has the name is left alone" {
+  // A network disk or a memory stick may have neither of these.
+  Fs.supports_new_renames = each(true, false)
+  Fs.supports_links = each(true, false)
   io.save("40pp-quarto-nest2.txt", "my notes")
   io.make_folders("40pp-quarto-nest2.2.txt")
   expect save(quartos) == "40pp-quarto-nest2.3.txt"
   expect io.read_text("40pp-quarto-nest2.txt") == "my notes"
+}
+
+test "however many times a layout is saved, each earlier file is kept" {
+  names = List.filled_by(12, earlier => {
+    name = save(quartos)
+    io.save("./{name}", "notes {earlier}")
+    name
+  })
+
+  for earlier, name in names { expect io.read_text("./{name}") == "notes {earlier}" }
+}
+
+test "a file that happens to have the draft's name is left alone" {
+  io.save(".foldsheet-7.part", "my notes")
+  Random.below.answer_next(7)
+  expect save(quartos) fails io.Error { reason: :exists, .. }
+  expect io.list_names(".") == [".foldsheet-7.part"]
+  expect io.read_text(".foldsheet-7.part") == "my notes"
+}
+
+test "whichever step of a save fails, my file is kept and no draft is left" {
+  io.save("40pp-quarto-nest2.txt", "my notes")
+  Fs.failing_changes = [each(0..8)]
+  _ = save(quartos) catch _ {}
+  expect io.read_text("40pp-quarto-nest2.txt") == "my notes"
+  expect io.list_names(".").all(name => name.ends_with(".txt"))
 }
 
 test "saves at the same time each get their own file" {
