@@ -13,6 +13,9 @@ import ./saving
 import ./scheme { Scheme }
 import ./view
 
+// The claims on a save keep the binder's files safe, so nothing may get around them.
+claim never uses files except [saving.save]
+
 // Shows where a book's pages fall on folded sheets. Keys can change all of these once it's running.
 data Options {
   pages: Count?,

@@ -7,7 +7,12 @@ import ./book { Book }
 // Returns the new file's name. The file appears whole or not at all, even if the task is canceled.
 pub fn save(layout: Book) -> Text {
   // The binder may have written notes in an earlier file, so nothing here can replace one.
-  claim never uses files except [files.read, io.stage_with, io.rename_new, discard]
+  claim never uses files except [files.read, io.stage_with, io.rename_new, io.remove]
+
+  // Nothing is moved or removed but the draft that this save made, and only once it's complete.
+  claim before io.rename_new(moved, _, _) { io.stage_with(at: moved) returned _ }
+  claim before io.remove(removed, _) { io.stage_with(at: removed) returned _ }
+  claim if succeeds { last io.rename_new returned _ }
 
   draft: Path = "./.foldsheet-{Random.below(1_000_000_000)}.part"
   io.stage_with(draft, at: draft, fill: add => bench.write(layout, piece => {
