@@ -42,12 +42,32 @@ pub fn Book.sheet_count(self) -> Int {
   if @has_thin_end { needed } else { needed.round_up(@sheets_per_gathering) }
 }
 
-pub fn Book.gathering_count(self) -> Int { @sheet_count().ceil_div(@sheets_per_gathering) }
+pub fn Book.gathering_count(self) -> Int {
+  // The binder's last page is in the last gathering.
+  spec full = @sheets_per_gathering * @folding.pages_per_sheet
+  claim (result - 1) * full < @pages <= result * full
+
+  @sheet_count().ceil_div(@sheets_per_gathering)
+}
 
 // Blanks follow the last of the binder's pages, and are numbered on from it.
 pub fn Book.last_page(self) -> Int { @sheet_count() * @folding.pages_per_sheet }
-pub fn Book.blank_count(self) -> Int { @last_page() - @pages }
-pub fn Book.is_blank(self, page: Int) -> Bool { page > @pages }
+
+pub fn Book.blank_count(self) -> Int {
+  // These are the fewest blanks that fill out a gathering, or with a thin end, a sheet.
+  spec unit = @folding.pages_per_sheet * if @has_thin_end { 1 } else { @sheets_per_gathering }
+  claim 0 <= result < unit and (@pages + result) % unit == 0
+  claim @pages + result == @last_page()
+
+  @last_page() - @pages
+}
+
+pub fn Book.is_blank(self, page: Int) -> Bool {
+  // The pages that are marked are the ones that were counted, so none of them is the binder's.
+  claim result == (page > @last_page() - @blank_count())
+
+  page > @pages
+}
 
 pub fn Book.has(self, place: Place) -> Bool {
   0 <= place.sheet < @sheet_count() and @folding.has(place.panel)
@@ -60,6 +80,12 @@ pub fn Book.sheet(self, index: Int) -> Sheet {
   claim result.first_in_gathering() == result.gathering * @sheets_per_gathering
   claim result.gathering_size()
     == min(@sheets_per_gathering, @sheet_count() - result.first_in_gathering())
+
+  // The paper model reads these fields, so they're also pinned down without the two helpers.
+  claim index - result.outer_sheets == result.gathering * @sheets_per_gathering
+  claim index + result.inner_sheets + 1
+    == min((result.gathering + 1) * @sheets_per_gathering, @sheet_count())
+  claim 0 <= result.gathering < @gathering_count()
 
   outer_sheets = index % @sheets_per_gathering
   size = min(@sheets_per_gathering, @sheet_count() - (index - outer_sheets))
@@ -141,6 +167,23 @@ pub proof fn no_page_is_printed_twice(book: Book, a: Place, b: Place) {
   claim book.page_at(a) != book.page_at(b)
 }
 
+// A sheet goes exactly where the one before it leaves off: into the middle of that sheet, or if it
+// begins a gathering, after the last page of the gathering before. So the reader meets no gap.
+pub proof fn each_sheet_follows_on(book: Book, index: Int) {
+  require 1 <= index < book.sheet_count()
+
+  spec sheet = book.sheet(index)
+  spec before = book.sheet(index - 1)
+  spec whole = book.folding.pages_per_sheet
+  claim if sheet.outer_sheets > 0 {
+    sheet.book_page(1) == before.book_page(whole / 2) + 1
+      and sheet.book_page(whole) == before.book_page(whole / 2 + 1) - 1
+  } else {
+    before.book_page(whole / 2 + 1) == before.book_page(whole / 2) + 1
+      and sheet.book_page(1) == book.sheet(before.first_in_gathering()).book_page(whole) + 1
+  }
+}
+
 spec fn has_blank(book: Book, sheet: Sheet) -> Bool {
   any own_page in 1..=book.folding.pages_per_sheet { sheet.book_page(own_page) > book.pages }
 }
@@ -148,6 +191,7 @@ spec fn has_blank(book: Book, sheet: Sheet) -> Bool {
 // Returns the first and the last of the sheets that have blanks, or none if there are no blanks.
 pub fn Book.sheets_with_blanks(self) -> (Int, Int)? {
   claim (result is none) == (@blank_count() == 0)
+  claim if result is some((first, last)) { 0 <= first <= last < @sheet_count() }
   claim if result is some((first, last)) {
     every index in 0..@sheet_count() { (first <= index <= last) == has_blank(self, @sheet(index)) }
   }

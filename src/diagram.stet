@@ -36,6 +36,14 @@ pub fn fit(layout: Book, columns: Size, rows: Size) -> PanelSize? {
     total_width(layout.folding, panel) <= columns and total_height(layout.folding, panel) <= rows
   }
 
+  // A sheet is refused only if it has to be, and its panels always have room for their words.
+  spec least = smallest_panel(layout)
+  claim match result {
+    some(panel) => panel.width >= least.width and panel.height >= least.height
+    none =>
+      total_width(layout.folding, least) > columns or total_height(layout.folding, least) > rows
+  }
+
   smallest = smallest_panel(layout)
   widest = ((columns - gutter_width - 2 * margin) / 2 - 1) / layout.folding.columns - 1
   tallest = (rows - 2) / layout.folding.rows - 1

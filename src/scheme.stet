@@ -80,6 +80,9 @@ pub fn Scheme.behind(self, panel: Panel) -> Panel {
   require @has(panel)
   claim @has(result) and paper.are_back_to_back(self, panel, result)
 
+  // The binder is told which way both face, from the head of just one.
+  claim @head_at(result) == @head_at(panel)
+
   side: Side = if panel.side is :front { :back } else { :front }
   Panel { side, column: @columns - 1 - panel.column, row: panel.row }
 }
