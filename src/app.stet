@@ -1,5 +1,6 @@
 // What the binder is looking at, and the ways to move around. This knows nothing about the screen.
 import ./book { Book, Count, Sheet }
+import ./paper
 import ./scheme { Scheme }
 
 pub type Question = page_count | nesting | page_to_find
@@ -24,12 +25,21 @@ pub type App {
 
 pub fn App.new(layout: Book) -> App { App { layout } }
 
-pub fn App.sheet(self) -> Sheet { @layout.sheet(@layout.locate(@page).sheet) }
+pub fn App.sheet(self) -> Sheet {
+  // It's a sheet of this book, and the page is on it.
+  spec panel = @layout.locate(@page).panel
+  claim 0 <= result.index < @layout.sheet_count() and result == @layout.sheet(result.index)
+  claim @layout.folding.has(panel) and paper.place_in_bound_book(result, panel) == @page
+
+  @layout.sheet(@layout.locate(@page).sheet)
+}
 
 // Flipping past either end of the book stops at that end.
 pub fn App.show_sheet(edit self, index: Int) {
   claim @layout == old @layout
   claim if 0 <= index < @layout.sheet_count() { @sheet().index == index }
+  claim if index < 0 { @sheet().index == 0 }
+  claim if index >= @layout.sheet_count() { @sheet().index == @layout.sheet_count() - 1 }
 
   @page = @layout.sheet(index.clamp(0, @layout.sheet_count() - 1)).book_page(1)
   @is_page_marked = false
@@ -39,6 +49,7 @@ pub fn App.show_sheet(edit self, index: Int) {
 pub fn App.find_page(edit self, page: Int) -> Bool {
   claim @layout == old @layout and result == (1 <= page <= @layout.last_page())
   claim if result { @page == page and @is_page_marked }
+  claim if not result { identical(self, old self) }
 
   if not (1 <= page <= @layout.last_page()) { return false }
   @page = page
@@ -47,18 +58,47 @@ pub fn App.find_page(edit self, page: Int) -> Bool {
 }
 
 // Does nothing if there are no blanks.
-pub fn App.find_first_blank(edit self) { _ = @find_page(@layout.pages + 1) }
+pub fn App.find_first_blank(edit self) {
+  claim @layout == old @layout
+  claim if @layout.blank_count() == 0 {
+    identical(self, old self)
+  } else {
+    @is_page_marked and @layout.is_blank(@page) and not @layout.is_blank(@page - 1)
+  }
+
+  _ = @find_page(@layout.pages + 1)
+}
 
 // Returns the page that the binder asked for and the one on its back, or nothing.
 pub fn App.marked_pages(self) -> List<Int> {
+  claim result.size == if @is_page_marked { 2 } else { 0 }
+  claim if @is_page_marked {
+    result[0] == @page and result[1] == if @page % 2 == 1 { @page + 1 } else { @page - 1 }
+  }
+
   if not @is_page_marked { return [] }
   [@page, @layout.page_at(@layout.behind(@layout.locate(@page)))]
 }
 
-pub fn App.flip_sheets(edit self, count: Int) { @show_sheet(@sheet().index + count) }
+pub fn App.flip_sheets(edit self, count: Int) {
+  // No sheet is skipped, so stepping through them reaches them all.
+  spec wanted = (old self).sheet().index + count
+  claim @layout == old @layout
+  claim @sheet().index == min(max(wanted, 0), @layout.sheet_count() - 1)
+
+  @show_sheet(@sheet().index + count)
+}
 
 // Shows the outermost sheet of another gathering, if the book has that one.
 pub fn App.flip_gatherings(edit self, count: Int) {
+  spec wanted = (old self).sheet().gathering + count
+  claim @layout == old @layout
+  claim if 0 <= wanted < @layout.gathering_count() {
+    @sheet().gathering == wanted and @sheet().outer_sheets == 0
+  } else {
+    identical(self, old self)
+  }
+
   gathering = @sheet().gathering + count
   if 0 <= gathering < @layout.gathering_count() {
     @show_sheet(gathering * @layout.sheets_per_gathering)
@@ -66,6 +106,11 @@ pub fn App.flip_gatherings(edit self, count: Int) {
 }
 
 fn App.change_layout(edit self, layout: Book) {
+  // The same page stays in view if it can, and another is never shown as the one that was asked
+  // for.
+  claim @layout == layout and @page == min(old @page, layout.last_page())
+  claim @is_page_marked == (old @is_page_marked and @page == old @page)
+
   if @page > layout.last_page() { @is_page_marked = false }
   @page = min(@page, layout.last_page())
   @layout = layout
