@@ -1,5 +1,5 @@
 // What the binder is looking at, and the ways to move around. This knows nothing about the screen.
-import ./book { Book, Count, Sheet }
+import ./book { Book, Count, Sheet, max_count }
 import ./paper
 import ./scheme { Scheme }
 
@@ -26,6 +26,8 @@ pub type App {
 pub fn App.new(layout: Book) -> App { App { layout } }
 
 pub fn App.sheet(self) -> Sheet {
+  claim never panics
+
   // It's a sheet of this book, and the page is on it.
   spec panel = @layout.locate(@page).panel
   claim 0 <= result.index < @layout.sheet_count() and result == @layout.sheet(result.index)
@@ -36,6 +38,7 @@ pub fn App.sheet(self) -> Sheet {
 
 // Flipping past either end of the book stops at that end.
 pub fn App.show_sheet(edit self, index: Int) {
+  claim never panics
   claim @layout == old @layout
   claim if 0 <= index < @layout.sheet_count() { @sheet().index == index }
   claim if index < 0 { @sheet().index == 0 }
@@ -59,6 +62,7 @@ pub fn App.find_page(edit self, page: Int) -> Bool {
 
 // Does nothing if there are no blanks.
 pub fn App.find_first_blank(edit self) {
+  claim never panics
   claim @layout == old @layout
   claim if @layout.blank_count() == 0 {
     identical(self, old self)
@@ -71,6 +75,7 @@ pub fn App.find_first_blank(edit self) {
 
 // Returns the page that the binder asked for and the one on its back, or nothing.
 pub fn App.marked_pages(self) -> List<Int> {
+  claim never panics
   claim result.size == if @is_page_marked { 2 } else { 0 }
   claim if @is_page_marked {
     result[0] == @page and result[1] == if @page % 2 == 1 { @page + 1 } else { @page - 1 }
@@ -81,6 +86,9 @@ pub fn App.marked_pages(self) -> List<Int> {
 }
 
 pub fn App.flip_sheets(edit self, count: Int) {
+  require -max_count <= count <= max_count
+  claim never panics
+
   // No sheet is skipped, so stepping through them reaches them all.
   spec wanted = (old self).sheet().index + count
   claim @layout == old @layout
@@ -91,6 +99,9 @@ pub fn App.flip_sheets(edit self, count: Int) {
 
 // Shows the outermost sheet of another gathering, if the book has that one.
 pub fn App.flip_gatherings(edit self, count: Int) {
+  require -max_count <= count <= max_count
+  claim never panics
+
   spec wanted = (old self).sheet().gathering + count
   claim @layout == old @layout
   claim if 0 <= wanted < @layout.gathering_count() {
@@ -117,6 +128,8 @@ fn App.change_layout(edit self, layout: Book) {
 }
 
 pub fn App.next_scheme(edit self) {
+  claim never panics
+
   folding: Scheme = match @layout.folding {
     :folio => :quarto
     :quarto => :octavo
@@ -131,10 +144,15 @@ fn App.set_nesting(edit self, sheets_per_gathering: Count) {
 }
 
 pub fn App.nest_more(edit self, extra: Int) {
+  require -max_count <= extra <= max_count
+  claim never panics
+
   if Count.of(@layout.sheets_per_gathering + extra) is some(count) { @set_nesting(count) }
 }
 
 pub fn App.toggle_thin_end(edit self) {
+  claim never panics
+
   @change_layout(Book { ..@layout, has_thin_end: not @layout.has_thin_end })
 }
 
@@ -142,6 +160,8 @@ pub fn App.ask(edit self, question: Question) { @prompt = Prompt { question } }
 
 // An empty answer leaves things as they are.
 pub fn App.submit_answer(edit self) {
+  claim never panics
+
   prompt = @prompt.take() else return
   answer = prompt.typed.trim()
   if answer.is_empty() { return }

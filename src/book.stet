@@ -43,6 +43,8 @@ pub fn Book.sheet_count(self) -> Int {
 }
 
 pub fn Book.gathering_count(self) -> Int {
+  claim never panics
+
   // The binder's last page is in the last gathering.
   spec full = @sheets_per_gathering * @folding.pages_per_sheet
   claim (result - 1) * full < @pages <= result * full
@@ -54,6 +56,8 @@ pub fn Book.gathering_count(self) -> Int {
 pub fn Book.last_page(self) -> Int { @sheet_count() * @folding.pages_per_sheet }
 
 pub fn Book.blank_count(self) -> Int {
+  claim never panics
+
   // These are the fewest blanks that fill out a gathering, or with a thin end, a sheet.
   spec unit = @folding.pages_per_sheet * if @has_thin_end { 1 } else { @sheets_per_gathering }
   claim 0 <= result < unit and (@pages + result) % unit == 0
@@ -75,6 +79,7 @@ pub fn Book.has(self, place: Place) -> Bool {
 
 pub fn Book.sheet(self, index: Int) -> Sheet {
   require 0 <= index < @sheet_count()
+  claim never panics
   claim result.folding == @folding and result.index == index
   claim 0 <= result.outer_sheets and 0 <= result.inner_sheets
   claim result.first_in_gathering() == result.gathering * @sheets_per_gathering
@@ -127,6 +132,7 @@ pub fn Sheet.page_at(self, panel: Panel) -> Int {
 
 pub fn Book.page_at(self, place: Place) -> Int {
   require @has(place)
+  claim never panics
   claim 1 <= result <= @last_page()
   claim result == paper.place_in_bound_book(@sheet(place.sheet), place.panel)
 
@@ -135,6 +141,7 @@ pub fn Book.page_at(self, place: Place) -> Int {
 
 pub fn Book.locate(self, page: Int) -> Place {
   require 1 <= page <= @last_page()
+  claim never panics
   claim @has(result) and @page_at(result) == page
 
   // If sheets weren't nested the page would be on this one, which is at least in its gathering.
@@ -154,6 +161,7 @@ pub fn Book.locate(self, page: Int) -> Place {
 
 pub fn Book.behind(self, place: Place) -> Place {
   require @has(place)
+  claim never panics
 
   // A leaf has an odd page on one side and the next page on the other.
   claim @has(result)
@@ -190,6 +198,7 @@ spec fn has_blank(book: Book, sheet: Sheet) -> Bool {
 
 // Returns the first and the last of the sheets that have blanks, or none if there are no blanks.
 pub fn Book.sheets_with_blanks(self) -> (Int, Int)? {
+  claim never panics
   claim (result is none) == (@blank_count() == 0)
   claim if result is some((first, last)) { 0 <= first <= last < @sheet_count() }
   claim if result is some((first, last)) {

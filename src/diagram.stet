@@ -32,6 +32,7 @@ pub fn page_shaped_panel(layout: Book, height: Int) -> PanelSize {
 
 // Returns the panel size that best fills this room, or none if even the smallest is too large.
 pub fn fit(layout: Book, columns: Size, rows: Size) -> PanelSize? {
+  claim never panics
   claim if result is some(panel) {
     total_width(layout.folding, panel) <= columns and total_height(layout.folding, panel) <= rows
   }

@@ -220,6 +220,20 @@ test "going to each page of a book tells truly where it is and what's on its bac
   check_answer(frame_after("b", layout), 54)
 }
 
+test "the answers are also true in the middle and at the end of a very long book" {
+  layout = Book {
+    pages: each(9001, book.max_count),
+    folding: each(Scheme.all),
+    sheets_per_gathering: each(3, book.max_count),
+  }
+
+  for before in 0..16 {
+    for page in [layout.pages / 2 - before, layout.last_page() - before] {
+      check_answer(frame_after("g{page}\r", layout, (200, 40)), page)
+    }
+  }
+}
+
 test "a page that was asked for is followed through changes, until the binder flips away" {
   expect screen_after("g42\r").contains("Sheet 4 of 6")
   expect screen_after("g5\rf").contains("Page 5 is on the BACK, backed by 6. Both are upright.")
