@@ -95,7 +95,9 @@ fn whole_width(layout: Book) -> Int {
 test "the size of the window never changes what a sheet says" {
   set_time_limit(120s)
   layout = Book { pages: 100, folding: each(Scheme.all), sheets_per_gathering: 3 }
-  keys = "{end}"
+
+  // A question or an answer in the footer can leave less room for the sheet.
+  keys = each(end, "g", "b")
   whole = read_after(keys, layout, roomy)
   if each(false, true) {
     rows = each(16, 24, 40)
