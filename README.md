@@ -41,24 +41,54 @@ It needs a UTF-8 terminal, best at 80 by 24 or larger.
 
 ## What's proved
 
-These hold for every page count, folding and nesting. They're proved against src/paper.stet, a model
-of paper being turned, folded and nested that knows nothing of the layouts.
+These hold for every page count, folding and nesting. Those about paper are proved against
+src/paper.stet, a model of a sheet being turned, folded and nested. It takes each scheme's size and
+folds from the program, and knows nothing of where the pages go.
 
 - The page worked out for each panel is the one that a reader reaches there once the book is folded
-  and nested, and its head ends up at the top.
+  and nested, and its head ends up at the top. Each sheet carries on exactly where the one before it
+  leaves off.
 - Every page has exactly one panel. Looking a page up finds that panel, and the other page of its leaf
-  is directly behind it.
+  is directly behind it, facing the same way.
 - Each crease has the number of the fold that bends it, and the two panels chosen as a fold's check do
   meet at that fold.
-- There's room for every page, with no spare gathering, and with a thin last gathering no spare sheet.
-  The sheets found to have blanks are exactly those that do.
+- There's room for every page, with the fewest blanks that fill the last gathering, or with a thin
+  one, the last sheet. Only the pages after yours count as blank, and the sheets found to have blanks
+  are exactly those that do.
+- Going to a page or to the first blank picks the sheet that it's on, and picks it and the page on
+  its back to highlight. Flipping skips no sheet or gathering, and stops at the ends. A change of
+  layout stays at the same page, if the book still has it.
+- The panel size that's chosen makes the drawing fit its room, and none is chosen only if even the
+  smallest is too large.
+- Counting sheets and blanks, looking up a page of the book, moving around and changing the layout
+  never panic.
+- Only a save touches files. It writes and renames only by calls that refuse a name that's taken, and
+  it moves or removes nothing but the draft that it has just made.
 
-The proofs are about answers that are returned, and don't rule out a panic.
+The proofs stop at those answers, and say nothing of how they're drawn or worded. They don't rule out
+a panic in the drawing, the wording or the saving. That a taken name is refused is the promise of
+Stet's library. It has one exception: on a disk with neither hard links nor exclusive renames, a file
+that arrives under the same name at the very moment of a save could be replaced.
 
 ## What's only tested
 
-Drawing those answers, the wording of the steps, the keys and saving. The main test reads the saved
-text as a binder would, then turns, folds and nests simulated paper by its words, and reads the book.
-Others check that a window of any size shows a sheet whole with its turn or not at all, and that a
-save never replaces a file or leaves half a layout under its name. Nothing has been tried on real
-paper.
+The drawing, the words, which key does what, and what a saved file holds.
+
+- A simulated binder reads the drawings, and turns, folds, nests and stacks paper by the exact words,
+  and then reads the book. That's done from the saved text, and from the screen in four sizes of
+  window, and the two have to show the same sheets. The crease numbers, the titles and the line about
+  blanks have to match the paper. Of a book that's too long to bind, single sheets are folded.
+- In windows of many other sizes, a sheet is shown whole, with its turn and the same pages, or not at
+  all.
+- What's said and highlighted about a page agrees with the drawing, for every page of some short books
+  and for some pages of the longest.
+- The keys do what a plain model says, in generated sequences.
+- On a simulated disk that fills, fails or loses power, a save never leaves half a layout under its
+  name. Files that were there already are kept. A script stops a long save in the built program.
+
+Nothing has been tried on real paper.
+
+## What's checked at run time
+
+A sheet, page or panel that's asked for has to be in the book, and a panel's words have to fit it.
+Where that isn't proved it's checked on every call, so a slip would panic and not draw a wrong page.
