@@ -107,3 +107,13 @@ test "a save that fails says why, and the program carries on" {
   Stdin.after(2s, "q")
   expect main() == 0 and Stdout.out.contains("Not saved: the disk is full")
 }
+
+test "a key that's pressed just after s doesn't stop a save to a slow disk" {
+  Env.arguments = ["70"]
+  Stdin.after(1s, "s")
+  Stdin.after(1300ms, " ")
+  Stdin.after(9s, "q")
+  expect simulate(replay: "slow(Disk.sync_yielding, 1, 2s)", () => main()) == 0
+  expect Stdout.out.contains("Press any key to stop")
+  expect io.list_names(".") == ["70pp-octavo-nest1.txt"]
+}
