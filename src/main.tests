@@ -117,3 +117,48 @@ test "a key that's pressed just after s doesn't stop a save to a slow disk" {
   expect Stdout.out.contains("Press any key to stop")
   expect io.list_names(".") == ["70pp-octavo-nest1.txt"]
 }
+
+type Tenths = Int where 0 <= it <= 25
+
+table Key | typed: Str {
+  space   | " "
+  arrow   | "\x1b[C"
+  folding | "f"
+  save    | "s"
+  quit    | "q"
+  ctrl_c  | "\x03"
+}
+
+// A key that is typed this long after s. One that is held sends more than a single read takes.
+data Press { key: Key, after: Tenths, is_held: Bool }
+type Presses = List<Press> where it.size <= 5
+
+// Keys come between the tenths, so that none ties with the offer or with the end of the save.
+fn Press.delay(self) -> Duration { 100ms * @after + 50ms }
+
+test "a save is stopped by a key that follows the offer, and by no other" (
+  disk_tenths: Tenths,
+  presses: Presses,
+) {
+  disk_time = 100ms * (disk_tenths + 1)
+  Env.arguments = ["70"]
+  Stdin.after(1s, "s")
+
+  var is_stopped = false
+  for press in presses.sorted_by(press => press.after) {
+    if is_stopped or press.delay() > disk_time { break }
+    Stdin.after(1s + press.delay(), press.key.typed.repeat(if press.is_held { 5000 } else { 1 }))
+    is_stopped = press.delay() > 1s
+  }
+
+  Stdin.after(9s, "q")
+  expect simulate(replay: "slow(Disk.sync_yielding, 1, {disk_time.ms()}ms)", () => main()) == 0
+
+  screen = last_screen()
+  expect screen.title.contains("octavo") and screen.sheet.title.starts_with("Sheet 1 of 5")
+  if is_stopped {
+    expect screen.footer.starts_with("Not saved: you stopped it") and io.list_names(".").is_empty()
+  } else {
+    expect screen.footer.starts_with("Saved") and io.list_names(".") == ["70pp-octavo-nest1.txt"]
+  }
+}
