@@ -40,6 +40,7 @@ const screen_options = ui.Options { uses_mouse: false, uses_alt: false }
 // A save that takes longer than this can be stopped.
 const patience = 1s
 const clear_screen = "\x1b[0m\x1b[2J\x1b[H"
+const max_read_bytes = 4096
 
 // A real book is saved at once, but a mistyped page count could go on until the disk is full.
 fn save(layout: Book) -> SaveOutcome {
@@ -53,9 +54,15 @@ fn save(layout: Book) -> SaveOutcome {
 // Returns at the first key after `patience` has run out.
 fn offer_to_stop(layout: Book) {
   if tasks.sleep(patience) is not :woke { return }
+  discard_typed_keys()
   sheets = layout.sheet_count().with_noun("sheet")
   _ = ScreenIo.draw("{clear_screen}Saving {sheets}. Press any key to stop.")
-  _ = ScreenIo.read(4096)
+  _ = ScreenIo.read(max_read_bytes)
+}
+
+// The terminal keeps what's typed until it's read, so a key from before an offer would answer it.
+fn discard_typed_keys() {
+  while tasks.limit_waits(5ms, () => ScreenIo.read(max_read_bytes)) is :bytes(_) {}
 }
 
 // Takes over the terminal, runs the view until it ends, and then puts the terminal back.
