@@ -463,6 +463,12 @@ test "a cramped window keeps the sheet, its turn and any question, and drops the
   expect frame_after("g", size: (30, 10)).text().contains("which page?")
 }
 
+test "half of a standard terminal shows the nesting that's being typed" {
+  screen = frame_after("n12", Book { ..octavos, folding: :quarto }, (each(40, 44), 24)).text()
+  expect screen.contains("turn over")
+  expect reading.read_screen(screen).footer.contains("in each gathering? 12 ")
+}
+
 test "a standard terminal has room for everything about any page of a long book" {
   layout = Book { pages: 9001, folding: each(Scheme.all), sheets_per_gathering: each(1, 12) }
   screen = screen_after(each("b", "g9000\r", "g5\r", end), layout)
