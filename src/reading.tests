@@ -157,17 +157,17 @@ pub fn read_saved(text: Str) -> SavedText {
 // `blanks_line` is none if the window has no room for it. `footer` is what's below the steps.
 pub data Screen { title: Text, sheet: ShownSheet, blanks_line: Text?, footer: Text }
 
+pub fn read_footer(text: Str) -> Text {
+  lines = text.lines()
+  rule = lines.find_last_where(line => line.contains("──")) else panic("there's no footer")
+  unwrapped(lines[rule + 1..])
+}
+
 pub fn read_screen(text: Str) -> Screen {
   lines = text.lines()
   var sheet = read_sheet(text)
   has_blanks_line = sheet.steps.last() is some(step) and step.starts_with("Blanks ")
   blanks_line = if has_blanks_line { sheet.steps.pop() } else { none }
-  rule = lines.find_last_where(line => line.contains("──")) else panic("there's no footer")
   heading = unwrapped(lines)
-  Screen {
-    title: heading.cut_text(" Sheet ").0,
-    sheet,
-    blanks_line,
-    footer: unwrapped(lines[rule + 1..]),
-  }
+  Screen { title: heading.cut_text(" Sheet ").0, sheet, blanks_line, footer: read_footer(text) }
 }

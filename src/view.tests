@@ -469,6 +469,22 @@ test "half of a standard terminal shows the nesting that's being typed" {
   expect reading.read_screen(screen).footer.contains("in each gathering? 12 ")
 }
 
+test "the width of the window never changes what the footer says" {
+  set_time_limit(120s)
+  longest = Book { ..octavos, sheets_per_gathering: book.max_count }.last_page()
+  question = each("", "p", "n", "g")
+  keys: Text = if question.is_empty() {
+    each("", "b")
+  } else {
+    "{question}{each("", "0\r")}{each("", "12", "{longest}")}"
+  }
+
+  whole = read_after(keys, octavos, roomy).footer
+  for columns in 24..=90 {
+    expect reading.read_footer(frame_after(keys, size: (columns, 24)).text()) == whole
+  }
+}
+
 test "a standard terminal has room for everything about any page of a long book" {
   layout = Book { pages: 9001, folding: each(Scheme.all), sheets_per_gathering: each(1, 12) }
   screen = screen_after(each("b", "g9000\r", "g5\r", end), layout)
