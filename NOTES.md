@@ -25,6 +25,7 @@
 - Page counts and nestings run from 1 to 10^16. The top is only there to keep the arithmetic in range.
 - Changing the layout keeps the same page in view, or the last page if the book no longer has it.
 - A window that's short of room drops the steps other than the turn, and then the whole sheet.
+- In a narrow window, the answer to a question is typed on a row of its own.
 - If a save's name is taken, the new file gets a number, as in `70pp-quarto-nest2.2.txt`.
 - A save that takes over a second can be stopped by any key. Keys pressed before that are ignored.
 - A save that's killed outright may leave a hidden `.foldsheet-….part` file, which can be deleted.

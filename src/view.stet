@@ -29,6 +29,9 @@ const layout_keys = [
 // The words are written to fit this, and are centered under the drawing in a wider window.
 const text_width = 78
 
+// This has room for the longest page number, and the cursor after it.
+const answer_width = 19
+
 // This runs again after every key, so it changes the state only inside a handler.
 pub fn show(edit state: App) {
   sheet_title = captions.sheet_title(state.layout, state.sheet())
@@ -39,7 +42,7 @@ pub fn show(edit state: App) {
     ui.with_size((_, rows) => sheet_and_steps(state, columns, rows, margin))
     ui.column(padding: (margin, 0), () => {
       ui.separator()
-      footer(edit state)
+      footer(edit state, columns - 2 * margin)
     })
   })
 }
@@ -64,10 +67,11 @@ fn sheet_and_steps(state: App, columns: Size, rows: Size, margin: Size) {
   ui.text("Make the window larger to see this sheet.", style: warning_style, align: :center)
 }
 
-// This keeps to three rows, so that the drawing doesn't jump when a question opens.
-fn footer(edit state: App) {
+// Where it's wide enough this keeps to three rows, so that the drawing doesn't jump when a question
+// opens. Otherwise it takes more, since a cropped number could mislead.
+fn footer(edit state: App, width: Int) {
   if edit state.prompt is some(prompt) {
-    is_submitted = question_rows(edit prompt)
+    is_submitted = question_rows(edit prompt, width)
     if is_submitted { state.submit_answer() }
     if ui.is_pressed(:escape) { state.prompt = none }
     return
@@ -97,14 +101,22 @@ table wording(question: Question) -> Str {
 }
 
 // Returns true when Enter is pressed.
-fn question_rows(edit prompt: Prompt) -> Bool {
+fn question_rows(edit prompt: Prompt, width: Int) -> Bool {
+  question = wording(prompt.question)
+  fits_one_row = question.size + 1 + answer_width <= width
+  if not fits_one_row { ui.text(question, style: message_style) }
+
   var is_submitted = false
   ui.row(gap: 1, () => {
-    ui.label(wording(prompt.question), style: message_style)
+    if fits_one_row { ui.label(question, style: message_style) }
     is_submitted = ui.text_input("answer", edit prompt.typed)
   })
 
-  ui.label(prompt.complaint, style: error_style)
+  // An empty row is kept for the complaint only where that holds the footer to three rows.
+  if fits_one_row or not prompt.complaint.is_empty() {
+    ui.text(prompt.complaint, style: error_style)
+  }
+
   key_help([("Enter", "accept"), ("Esc", "cancel")])
   is_submitted
 }
