@@ -116,11 +116,14 @@ pub fn App.flip_gatherings(edit self, count: Int) {
   }
 }
 
+// The same page stays in view if it can, and another is never shown as the one that was asked for.
+spec fn keeps_place(before: App, after: App) -> Bool {
+  after.page == min(before.page, after.layout.last_page())
+    and after.is_page_marked == (before.is_page_marked and after.page == before.page)
+}
+
 fn App.change_layout(edit self, layout: Book) {
-  // The same page stays in view if it can, and another is never shown as the one that was asked
-  // for.
-  claim @layout == layout and @page == min(old @page, layout.last_page())
-  claim @is_page_marked == (old @is_page_marked and @page == old @page)
+  claim @layout == layout and keeps_place(old self, self)
 
   if @page > layout.last_page() { @is_page_marked = false }
   @page = min(@page, layout.last_page())
@@ -129,6 +132,7 @@ fn App.change_layout(edit self, layout: Book) {
 
 pub fn App.next_scheme(edit self) {
   claim never panics
+  claim keeps_place(old self, self)
 
   folding: Scheme = match @layout.folding {
     :folio => :quarto
@@ -146,12 +150,14 @@ fn App.set_nesting(edit self, sheets_per_gathering: Count) {
 pub fn App.nest_more(edit self, extra: Int) {
   require -max_count <= extra <= max_count
   claim never panics
+  claim keeps_place(old self, self)
 
   if Count.of(@layout.sheets_per_gathering + extra) is some(count) { @set_nesting(count) }
 }
 
 pub fn App.toggle_thin_end(edit self) {
   claim never panics
+  claim keeps_place(old self, self)
 
   @change_layout(Book { ..@layout, has_thin_end: not @layout.has_thin_end })
 }
@@ -161,6 +167,7 @@ pub fn App.ask(edit self, question: Question) { @prompt = Prompt { question } }
 // An empty answer leaves things as they are.
 pub fn App.submit_answer(edit self) {
   claim never panics
+  claim (old self).prompt?.question is some(:page_to_find) or keeps_place(old self, self)
 
   prompt = @prompt.take() else return
   answer = prompt.typed.trim()
