@@ -7,6 +7,10 @@
 - **Are sheets nested before or after folding?** After: each is folded by itself, and then they're
   put one inside another. Folding a pile of quarto or octavo sheets at once gives another order, so
   the screen and the saved text say which is meant.
+- **Should a save be refused on a disk that can't rename safely?** On one with neither hard links nor
+  exclusive renames, a file that another program makes under the same name at the moment of a save is
+  replaced, against rule 6. The save goes ahead there, since that takes a rare coincidence. The other
+  ways are to refuse such disks, or to write straight to the name, where a crash leaves half a layout.
 
 ## Rules that must always hold
 1. Sheets that I fold and nest exactly as shown read 1, 2, 3… with every page upright.
@@ -28,5 +32,6 @@
 - In a narrow window, the answer to a question is typed on a row of its own.
 - If a save's name is taken, the new file gets a number, as in `70pp-quarto-nest2.2.txt`.
 - A save that takes over a second can be stopped by any key. Keys pressed before that are ignored.
+- If the disk fails at the very end of a save, it says "Not saved", though the whole file may be there.
 - A save that's killed outright may leave a hidden `.foldsheet-….part` file, which can be deleted.
 - The exit code is 0 after q, 130 after Ctrl-C, 1 with no terminal and 2 for a bad command line.

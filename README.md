@@ -79,12 +79,13 @@ The drawing, the words, which key does what, and what a saved file holds.
   window, and the two have to show the same sheets. The crease numbers, the titles and the line about
   blanks have to match the paper. Of a book that's too long to bind, single sheets are folded.
 - In windows of many other sizes, a sheet is shown whole, with its turn and the same pages, or not at
-  all.
+  all. With 24 rows and at least 24 columns, a question and the number being typed are shown whole.
 - What's said and highlighted about a page agrees with the drawing, for every page of some short books
   and for some pages of the longest.
 - The keys do what a plain model says, in generated sequences.
 - On a simulated disk that fills, fails or loses power, a save never leaves half a layout under its
   name. Files that were there already are kept. A script stops a long save in the built program.
+- On a simulated slow disk, a key stops a save only once the screen has offered that.
 
 Nothing has been tried on real paper.
 
