@@ -1,5 +1,6 @@
 // What the binder is looking at, and the ways to move around. This knows nothing about the screen.
 import ./book { Book, Count, Sheet, max_count }
+import ./nesting { Sizes }
 import ./paper
 import ./scheme { Scheme }
 
@@ -111,9 +112,7 @@ pub fn App.flip_gatherings(edit self, count: Int) {
   }
 
   gathering = @sheet().gathering + count
-  if 0 <= gathering < @layout.gathering_count() {
-    @show_sheet(gathering * @layout.sheets_per_gathering)
-  }
+  if 0 <= gathering < @layout.gathering_count() { @show_sheet(@layout.sheets_before(gathering)) }
 }
 
 // The same page stays in view if it can, and another is never shown as the one that was asked for.
@@ -143,16 +142,14 @@ pub fn App.next_scheme(edit self) {
   @change_layout(Book { ..@layout, folding })
 }
 
-fn App.set_nesting(edit self, sheets_per_gathering: Count) {
-  @change_layout(Book { ..@layout, sheets_per_gathering })
-}
+fn App.set_nesting(edit self, sizes: Sizes) { @change_layout(Book { ..@layout, sizes }) }
 
 pub fn App.nest_more(edit self, extra: Int) {
   require -max_count <= extra <= max_count
   claim never panics
   claim keeps_place(old self, self)
 
-  if Count.of(@layout.sheets_per_gathering + extra) is some(count) { @set_nesting(count) }
+  if nesting.stepped(@layout.sizes, extra) is some(sizes) { @set_nesting(sizes) }
 }
 
 pub fn App.toggle_thin_end(edit self) {
@@ -183,7 +180,7 @@ type Refusal { reason: Text }
 fn App.accept(edit self, question: Question, answer: Str) {
   match question {
     :page_count => @change_layout(Book { ..@layout, pages: parse_count(answer) })
-    :nesting => @set_nesting(parse_count(answer))
+    :nesting => @set_nesting([parse_count(answer)])
     :page_to_find => if not (answer.to_int() is some(page) and @find_page(page)) {
       fail Refusal { reason: "The pages run from 1 to {@layout.last_page()}." }
     }

@@ -6,6 +6,7 @@
 // reword a step, teach the binder to do what the new words say.
 import ./book { Book }
 import ./reading { Page, ShownSheet, numbers_in, wording }
+import ./wanted
 
 pub const turn_step = "Turn sideways, like a book's page. The top edge stays on top; ● goes right."
 
@@ -157,6 +158,24 @@ fn check_titles(sheets: [ShownSheet], gatherings: [Gathering]) {
   }
 }
 
+fn check_book_title(layout: Book, title: Str, sizes: [Int]) {
+  start = "{layout.pages.with_noun("page")} · {layout.folding.name} · "
+  about_sizes = title.strip_prefix(start) else panic("{title} is another book's title")
+  numbers = numbers_in(about_sizes)
+  match wording(about_sizes) {
+    "# sheet to a gathering" | "# sheets to a gathering" => {
+      expect sizes.all(size => size == numbers[0])
+    }
+    "# sheets to a gathering, # in the last" => {
+      expect sizes.size > 1 and sizes == List.filled(sizes.size - 1, numbers[0]) + [numbers[1]]
+    }
+    "#–# sheets to a gathering" => {
+      expect numbers[0] < numbers[1] and sizes.min() == numbers[0] and sizes.max() == numbers[1]
+    }
+    else => panic("the binder can't read {title}")
+  }
+}
+
 // Names a run of numbers that has no gaps.
 fn span(noun: Str, numbers: [Int]) -> Text {
   (first, last) = (numbers[0], numbers[numbers.size - 1])
@@ -178,9 +197,9 @@ fn blanks_found(sheets: [ShownSheet], book: [Page]) -> Text {
   "Blanks {pages.size} at the end: {span("page", pages)}, {span("sheet", with_blanks)}."
 }
 
-// Binds the sheets with the first gathering on top, and reads the book. `blanks_line` is what the
-// program said about the blanks.
-pub fn check_binding(layout: Book, sheets: [ShownSheet], blanks_line: Str) {
+// Binds the sheets with the first gathering on top, and reads the book. `title` and `blanks_line`
+// are what the program said about it.
+pub fn check_binding(layout: Book, sheets: [ShownSheet], title: Str, blanks_line: Str) {
   gatherings = bind(sheets)
   pages = gatherings.flat_map(gathering => gathering.pages)
   expect pages.size >= layout.pages
@@ -188,16 +207,12 @@ pub fn check_binding(layout: Book, sheets: [ShownSheet], blanks_line: Str) {
     expect page == Page { number: before + 1, is_upright: true, is_blank: before >= layout.pages }
   }
 
-  full = layout.sheets_per_gathering * layout.folding.pages_per_sheet
-  expect gatherings[..gatherings.size - 1].all(gathering => gathering.pages.size == full)
+  expect gatherings.map(gathering => gathering.sheets.size) == wanted.sizes(layout)
   last = gatherings[gatherings.size - 1].pages
   blanks = last.count(page => page.is_blank)
-  if layout.has_thin_end {
-    expect last.size <= full and blanks < layout.folding.pages_per_sheet
-  } else {
-    expect last.size == full and blanks < full
-  }
+  expect blanks < if layout.has_thin_end { layout.folding.pages_per_sheet } else { last.size }
 
+  check_book_title(layout, title, gatherings.map(gathering => gathering.sheets.size))
   check_titles(sheets, gatherings)
   expect blanks_line == blanks_found(sheets, pages)
 }
@@ -214,21 +229,20 @@ pub fn check_saved_text(layout: Book, text: Str) {
       "Once the sheets are nested, stack the gatherings in order, the first on top.",
     ].join(" ")
 
-  check_binding(layout, saved.sheets, saved.blanks_line)
+  check_binding(layout, saved.sheets, saved.title, saved.blanks_line)
 }
 
 // Folds one sheet of a book that may be too long to bind, and checks that it has the right pages.
 pub fn check_sheet(layout: Book, index: Int, sheet: ShownSheet) {
   whole = layout.folding.pages_per_sheet
-  nest = layout.sheets_per_gathering
-  pages_before = index / nest * nest * whole
-  sheets_needed = (layout.pages - pages_before).ceil_div(whole)
-  gathering_size = if layout.has_thin_end { min(nest, sheets_needed) } else { nest }
-  outer_sheets = index % nest
-  inner_sheets = gathering_size - outer_sheets - 1
+  gathering = wanted.gathering_with(layout, index)
+  pages_before = gathering.sheets_before * whole
+  outer_sheets = index - gathering.sheets_before
+  inner_sheets = gathering.size - outer_sheets - 1
 
   pages = fold_sheet(sheet)
   expect pages.size == whole and sheet.title.starts_with("Sheet {index + 1} of ")
+  expect sheet.title.contains("gathering {gathering.number} of ")
   var number = pages_before + outer_sheets * whole / 2
   for before, page in pages {
     if before == whole / 2 { number += inner_sheets * whole }

@@ -1,6 +1,7 @@
 // A book's sheets and gatherings, and which of its pages go on each.
 //
 // Sheets and gatherings are indexed from 0, and pages are numbered from 1, as they're printed.
+import ./nesting { Sizes }
 import ./paper
 import ./scheme { Panel, Scheme }
 
@@ -12,7 +13,7 @@ pub type Count = Int where 1 <= it <= max_count
 pub data Book {
   pages: Count,
   folding: Scheme,
-  sheets_per_gathering: Count,
+  sizes: Sizes,
   // Leave out the last gathering's spare sheets, in place of filling them with blanks.
   has_thin_end: Bool = false,
 }
@@ -29,27 +30,54 @@ pub data Sheet {
 
 pub data Place { sheet: Int, panel: Panel }
 
-pub fn Book.sheet_count(self) -> Int {
-  // Every page has room, and there's not one sheet or gathering more than that takes.
-  claim result * @folding.pages_per_sheet >= @pages
-  claim if @has_thin_end { (result - 1) * @folding.pages_per_sheet < @pages }
-  claim if not @has_thin_end {
-    result % @sheets_per_gathering == 0
-      and (result - @sheets_per_gathering) * @folding.pages_per_sheet < @pages
-  }
-
-  needed = @pages.ceil_div(@folding.pages_per_sheet)
-  if @has_thin_end { needed } else { needed.round_up(@sheets_per_gathering) }
-}
+fn Book.sheets_needed(self) -> Int { @pages.ceil_div(@folding.pages_per_sheet) }
 
 pub fn Book.gathering_count(self) -> Int {
   claim never panics
 
-  // The binder's last page is in the last gathering.
-  spec full = @sheets_per_gathering * @folding.pages_per_sheet
-  claim (result - 1) * full < @pages <= result * full
+  // With the binder's own sizes, the binder's last page is in the last gathering.
+  claim nesting.total(@sizes, result - 1) * @folding.pages_per_sheet < @pages
+  claim @pages <= nesting.total(@sizes, result) * @folding.pages_per_sheet
 
-  @sheet_count().ceil_div(@sheets_per_gathering)
+  nesting.gathering_of(@sizes, @sheets_needed() - 1) + 1
+}
+
+pub fn Book.sheet_count(self) -> Int {
+  // Every page has room, and there's not one sheet or gathering more than that takes.
+  claim result * @folding.pages_per_sheet >= @pages
+  claim if @has_thin_end { (result - 1) * @folding.pages_per_sheet < @pages }
+  claim if not @has_thin_end { result == nesting.total(@sizes, @gathering_count()) }
+
+  @sheets_before(@gathering_count())
+}
+
+// This is also the index of the gathering's outermost sheet. One past the last has all before it.
+pub fn Book.sheets_before(self, gathering: Int) -> Int {
+  require 0 <= gathering <= @gathering_count()
+
+  asked_for = nesting.sheets_before(@sizes, gathering)
+  if @has_thin_end { min(asked_for, @sheets_needed()) } else { asked_for }
+}
+
+pub fn Book.gathering_size(self, gathering: Int) -> Int {
+  require 0 <= gathering < @gathering_count()
+
+  @sheets_before(gathering + 1) - @sheets_before(gathering)
+}
+
+// Returns the sizes of the thinnest gathering and the thickest.
+pub fn Book.size_range(self) -> (Int, Int) {
+  count = @gathering_count()
+  var thinnest = @gathering_size(count - 1), thickest = thinnest
+
+  // Any gathering between these and the last repeats one of their sizes.
+  for gathering in 0..min(count, @sizes.size) {
+    size = @gathering_size(gathering)
+    thinnest = min(thinnest, size)
+    thickest = max(thickest, size)
+  }
+
+  (thinnest, thickest)
 }
 
 // Blanks follow the last of the binder's pages, and are numbered on from it.
@@ -59,8 +87,9 @@ pub fn Book.blank_count(self) -> Int {
   claim never panics
 
   // These are the fewest blanks that fill out a gathering, or with a thin end, a sheet.
-  spec unit = @folding.pages_per_sheet * if @has_thin_end { 1 } else { @sheets_per_gathering }
-  claim 0 <= result < unit and (@pages + result) % unit == 0
+  spec last_size = nesting.size_of(@sizes, @gathering_count() - 1)
+  claim 0 <= result < @folding.pages_per_sheet * if @has_thin_end { 1 } else { last_size }
+  claim (@pages + result) % @folding.pages_per_sheet == 0
   claim @pages + result == @last_page()
 
   @last_page() - @pages
@@ -82,24 +111,21 @@ pub fn Book.sheet(self, index: Int) -> Sheet {
   claim never panics
   claim result.folding == @folding and result.index == index
   claim 0 <= result.outer_sheets and 0 <= result.inner_sheets
-  claim result.first_in_gathering() == result.gathering * @sheets_per_gathering
-  claim result.gathering_size()
-    == min(@sheets_per_gathering, @sheet_count() - result.first_in_gathering())
+  claim 0 <= result.gathering < @gathering_count()
+  claim result.first_in_gathering() == @sheets_before(result.gathering)
+  claim result.gathering_size() == @gathering_size(result.gathering)
 
   // The paper model reads these fields, so they're also pinned down without the two helpers.
-  claim index - result.outer_sheets == result.gathering * @sheets_per_gathering
-  claim index + result.inner_sheets + 1
-    == min((result.gathering + 1) * @sheets_per_gathering, @sheet_count())
-  claim 0 <= result.gathering < @gathering_count()
+  claim index - result.outer_sheets == @sheets_before(result.gathering)
+  claim index + result.inner_sheets + 1 == @sheets_before(result.gathering + 1)
 
-  outer_sheets = index % @sheets_per_gathering
-  size = min(@sheets_per_gathering, @sheet_count() - (index - outer_sheets))
+  gathering = nesting.gathering_of(@sizes, index)
   Sheet {
     folding: @folding,
     index,
-    gathering: index / @sheets_per_gathering,
-    outer_sheets,
-    inner_sheets: size - 1 - outer_sheets,
+    gathering,
+    outer_sheets: index - @sheets_before(gathering),
+    inner_sheets: @sheets_before(gathering + 1) - 1 - index,
   }
 }
 

@@ -2,15 +2,26 @@
 import extra/tui { Run, Style }
 import ./book { Book, Sheet }
 import ./diagram { corner_mark }
+import ./nesting
 import ./scheme { Fold }
 
 const label_width = 7
 
 pub fn book_title(layout: Book) -> Text {
-  nesting = "{layout.sheets_per_gathering.with_noun("sheet")} to a gathering"
-  title = "{layout.pages.with_noun("page")} · {layout.folding.name} · {nesting}"
-  last_size = layout.sheet(layout.sheet_count() - 1).gathering_size()
-  if last_size < layout.sheets_per_gathering { "{title}, {last_size} in the last" } else { title }
+  "{layout.pages.with_noun("page")} · {layout.folding.name} · {real_sizes(layout)}"
+}
+
+// This stays short however many sizes there are, so that it never crowds out the sheet.
+fn real_sizes(layout: Book) -> Text {
+  (thinnest, thickest) = layout.size_range()
+  usual = "{thickest.with_noun("sheet")} to a gathering"
+  if thinnest == thickest {
+    usual
+  } else if nesting.only_size(layout.sizes) is not none {
+    "{usual}, {thinnest} in the last"
+  } else {
+    "{thinnest}–{usual}"
+  }
 }
 
 pub fn sheet_title(layout: Book, sheet: Sheet) -> Text {

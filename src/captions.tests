@@ -1,9 +1,15 @@
-const quartos = Book { pages: 35, folding: :quarto, sheets_per_gathering: 3 }
+const quartos = Book { pages: 35, folding: :quarto, sizes: [3] }
 
 test "the title says when the last gathering is thinner" {
   expect book_title(quartos) == "35 pages · quarto · 3 sheets to a gathering"
   expect book_title(Book { ..quartos, has_thin_end: true })
     == "35 pages · quarto · 3 sheets to a gathering, 2 in the last"
+}
+
+test "the title gives only sizes that the book really has" {
+  expect real_sizes(Book { ..quartos, sizes: [1, 3, 2, 9] }) == "1–3 sheets to a gathering"
+  expect real_sizes(Book { ..quartos, sizes: [3, 3, 9] }) == "3 sheets to a gathering"
+  expect real_sizes(Book { ..quartos, sizes: [9], has_thin_end: true }) == "5 sheets to a gathering"
 }
 
 test "a sheet's title gives its place in the nest" {
@@ -27,7 +33,7 @@ test "the steps name the sheet's own pages" {
 test "an outermost sheet takes the next one, unless it's alone" {
   expect nest_step(quartos.sheet(3))
     == "with 25 on top, spine left: sheet 5 goes in between 28 and 45."
-  expect nest_step(Book { ..quartos, sheets_per_gathering: 1 }.sheet(1))
+  expect nest_step(Book { ..quartos, sizes: [1] }.sheet(1))
     == "nothing: with 9 on top, spine left, this is the whole gathering."
 }
 

@@ -4,7 +4,7 @@ fn picture(layout: Book, sheet: Int) -> List<Text> {
 }
 
 test "an octavo with two blanks" {
-  expect picture(Book { pages: 14, folding: :octavo, sheets_per_gathering: 1 }, 0) == [
+  expect picture(Book { pages: 14, folding: :octavo, sizes: [1] }, 0) == [
     "           FRONT                               BACK",
     " ●────(3)───(1)───(3)────┐           ┌────(3)───(1)───(3)────●",
     " │     ╎     ╎     ╎     │           │     ╎     ╎     ╎     │",
@@ -19,7 +19,7 @@ test "an octavo with two blanks" {
 }
 
 test "panels widen for long page numbers" {
-  expect picture(Book { pages: 100_000, folding: :folio, sheets_per_gathering: 25_000 }, 0) == [
+  expect picture(Book { pages: 100_000, folding: :folio, sizes: [25_000] }, 0) == [
     "        FRONT                         BACK",
     " ●───────(1)───────┐           ┌───────(1)───────●",
     " │   ↑    ╎   ↑    │ turn over │   ↑    ╎   ↑    │",

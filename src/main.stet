@@ -86,7 +86,7 @@ fn main() -> u8 {
   var app = App.new(Book {
     pages: options.pages else sample_pages,
     folding: options.folding,
-    sheets_per_gathering: options.nest,
+    sizes: [options.nest],
     has_thin_end: options.thin,
   })
 

@@ -82,7 +82,7 @@ test "the file binds into the book that the keys chose, and has the sheet that t
 
   text = io.read_text("35pp-quarto-nest3-thin.txt")
   binder.check_saved_text(
-    Book { pages: 35, folding: :quarto, sheets_per_gathering: 3, has_thin_end: true },
+    Book { pages: 35, folding: :quarto, sizes: [3], has_thin_end: true },
     text,
   )
 

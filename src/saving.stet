@@ -3,6 +3,7 @@ import io
 import tasks
 import ./bench
 import ./book { Book }
+import ./nesting
 
 // Returns the new file's name. The file appears whole or not at all, even if the task is canceled.
 pub fn save(layout: Book) -> Text {
@@ -45,7 +46,8 @@ fn discard(draft: Path) {
 }
 
 fn file_name(layout: Book, attempt: Int) -> Text {
+  sizes: Text = if nesting.only_size(layout.sizes) is some(size) { "nest{size}" } else { "mixed" }
   thin = if layout.has_thin_end { "-thin" } else { "" }
   number: Text = if attempt > 1 { ".{attempt}" } else { "" }
-  "{layout.pages}pp-{layout.folding.name}-nest{layout.sheets_per_gathering}{thin}{number}.txt"
+  "{layout.pages}pp-{layout.folding.name}-{sizes}{thin}{number}.txt"
 }

@@ -3,7 +3,7 @@ import tasks
 
 with Fs, Disk, FileInfo, FileControl = FakeDisk.new()
 
-const quartos = Book { pages: 40, folding: :quarto, sheets_per_gathering: 2 }
+const quartos = Book { pages: 40, folding: :quarto, sizes: [2] }
 
 fn expected_text() -> List<u8> {
   var text = List<u8>()
@@ -16,6 +16,12 @@ test "the file is named after the layout, and is all that's left" {
   expect io.list_names(".") == ["40pp-quarto-nest2.txt"]
   expect io.read("40pp-quarto-nest2.txt") == expected_text()
   expect save(Book { ..quartos, has_thin_end: true }) == "40pp-quarto-nest2-thin.txt"
+}
+
+test "the name says mixed if the typed sizes differ, even where the book doesn't reach them" {
+  expect save(Book { ..quartos, sizes: [2, 2] }) == "40pp-quarto-nest2.txt"
+  expect save(Book { ..quartos, sizes: [2, 2, 2, 3] }) == "40pp-quarto-mixed.txt"
+  expect save(Book { ..quartos, sizes: [2, 4], has_thin_end: true }) == "40pp-quarto-mixed-thin.txt"
 }
 
 test "a file or a folder that has the name is left alone" {

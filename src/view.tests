@@ -1,8 +1,10 @@
 // A Session runs the view with no terminal.
 import ./bench
 import ./binder
+import ./nesting
 import ./reading { Screen }
 import ./scheme { Scheme }
+import ./wanted
 
 const up = "\x1b[A"
 const down = "\x1b[B"
@@ -11,7 +13,7 @@ const left = "\x1b[D"
 const home = "\x1b[H"
 const end = "\x1b[F"
 
-const octavos = Book { pages: 70, folding: :octavo, sheets_per_gathering: 2 }
+const octavos = Book { pages: 70, folding: :octavo, sizes: [2] }
 
 fn render(edit session: ui.Session, edit state: App) -> tui.Frame {
   session.render((edit provider) => with ui.View = edit provider { show(edit state) })
@@ -47,7 +49,7 @@ fn check_screens(layout: Book, size: (Int, Int)) {
 
   screens = flip_through(layout, size)
   sheets = screens.map(screen => screen.sheet)
-  binder.check_binding(layout, sheets, saved.blanks_line)
+  binder.check_binding(layout, sheets, saved.title, saved.blanks_line)
   expect sheets == saved.sheets
   for screen in screens {
     expect screen.title == saved.title
@@ -58,14 +60,14 @@ fn check_screens(layout: Book, size: (Int, Int)) {
 test "a book that's bound from the screen reads in order, and the saved text has the same sheets" {
   set_time_limit(120s)
   folding = each(Scheme.all)
-  sheets_per_gathering = each(1, 2, 3)
+  sizes: nesting.Sizes = each([1], [2], [3], [1, 3, 2])
   has_thin_end = each(false, true)
 
   // The narrow window wraps the steps, and the large ones have taller panels than the text has.
   size = each((80, 24), (64, 36), (120, 40), (240, 75))
-  full = sheets_per_gathering * folding.pages_per_sheet
+  full = sizes.sum() * folding.pages_per_sheet
   for pages in [1, full - 1, full, full + 2, 2 * full + folding.pages_per_sheet / 2 + 1] {
-    check_screens(Book { pages, folding, sheets_per_gathering, has_thin_end }, size)
+    check_screens(Book { pages, folding, sizes, has_thin_end }, size)
   }
 }
 
@@ -94,7 +96,7 @@ fn whole_width(layout: Book) -> Int {
 
 test "the size of the window never changes what a sheet says" {
   set_time_limit(120s)
-  layout = Book { pages: 100, folding: each(Scheme.all), sheets_per_gathering: 3 }
+  layout = Book { pages: 100, folding: each(Scheme.all), sizes: [3] }
 
   // A question or an answer in the footer can leave less room for the sheet.
   keys = each(end, "g", "b")
@@ -158,7 +160,7 @@ test "a thin last gathering is offered only when it saves blanks" {
 test "t leaves as many blanks as the screen offered" {
   folding = each(Scheme.all)
   for pages in 1..=3 * folding.pages_per_sheet {
-    layout = Book { pages, folding, sheets_per_gathering: 3 }
+    layout = Book { pages, folding, sizes: [3] }
     full = read_after("", layout).blanks_line else panic("there's room for the blanks")
     thin = read_after("t", layout).blanks_line else panic("there's room for the blanks")
     left_over = reading.numbers_in(thin).first()
@@ -214,7 +216,7 @@ test "going to each page of a book tells truly where it is and what's on its bac
   layout = Book {
     pages: 53,
     folding: each(Scheme.all),
-    sheets_per_gathering: each(1, 3),
+    sizes: [each(1, 3)],
     has_thin_end: each(false, true),
   }
 
@@ -226,7 +228,7 @@ test "the answers are also true in the middle and at the end of a very long book
   layout = Book {
     pages: each(9001, book.max_count),
     folding: each(Scheme.all),
-    sheets_per_gathering: each(3, book.max_count),
+    sizes: [each(3, book.max_count)],
   }
 
   for before in 0..16 {
@@ -351,10 +353,7 @@ data Model { layout: Book, page: Int = 1, is_asked_for: Bool = false }
 fn Model.sheets(self) -> List<List<Int>> {
   whole = @layout.folding.pages_per_sheet
   var sheets = List<List<Int>>()
-  while sheets.size * whole < @layout.pages {
-    var size = Int(@layout.sheets_per_gathering)
-    while @layout.has_thin_end and (sheets.size + size - 1) * whole >= @layout.pages { size -= 1 }
-
+  for size in wanted.sizes(@layout) {
     pages = List.filled_by(size * whole, before => sheets.size * whole + before + 1)
     halves = pages.chunks(whole / 2).list()
     for outer in 0..size { sheets.push(halves[outer] + halves[halves.size - 1 - outer]) }
@@ -380,22 +379,28 @@ fn Model.go_to(edit self, page: Int) {
   @is_asked_for = true
 }
 
+fn Model.step_sizes(edit self, extra: Int) {
+  for edit size in @layout.sizes { size += extra }
+}
+
 fn Model.act(edit self, action: Action) {
-  (sheet, last, nest) = (@sheet(), @sheets().size - 1, Int(@layout.sheets_per_gathering))
-  outermost = sheet - sheet % nest
+  (sheet, last) = (@sheet(), @sheets().size - 1)
+  var outermost: List<Int> = [0]
+  for size in wanted.sizes(@layout) { outermost.push(outermost[outermost.size - 1] + size) }
+  gathering = outermost.count(first => first <= sheet) - 1
   match action {
     :next_sheet | :next_sheet_by_space => @show(min(sheet + 1, last))
     :previous_sheet => @show(max(sheet - 1, 0))
-    :next_gathering(_) => if outermost + nest <= last { @show(outermost + nest) }
-    :previous_gathering(_) => if outermost > 0 { @show(outermost - nest) }
+    :next_gathering(_) => if outermost[gathering + 1] <= last { @show(outermost[gathering + 1]) }
+    :previous_gathering(_) => if gathering > 0 { @show(outermost[gathering - 1]) }
     :first_sheet => @show(0)
     :last_sheet => @show(last)
     :go_to(page) => @go_to(page)
     :first_blank => @go_to(@layout.pages + 1)
     :set_pages(count) => @layout.pages = count
-    :set_nesting(count) => @layout.sheets_per_gathering = count
-    :nest_more(_) => @layout.sheets_per_gathering = nest + 1
-    :nest_fewer => @layout.sheets_per_gathering = max(nest - 1, 1)
+    :set_nesting(count) => @layout.sizes = [count]
+    :nest_more(_) => @step_sizes(1)
+    :nest_fewer => if not @layout.sizes.has(1) { @step_sizes(-1) }
     :next_folding => @layout.folding = Scheme.all[(Int(@layout.folding) + 1) % 3]
     :toggle_thin => @layout.has_thin_end = not @layout.has_thin_end
   }
@@ -471,7 +476,7 @@ test "half of a standard terminal shows the nesting that's being typed" {
 
 test "the width of the window never changes what the footer says" {
   set_time_limit(120s)
-  longest = Book { ..octavos, sheets_per_gathering: book.max_count }.last_page()
+  longest = Book { ..octavos, sizes: [book.max_count] }.last_page()
   question = each("", "p", "n", "g")
   keys: Text = if question.is_empty() {
     each("", "b")
@@ -486,7 +491,7 @@ test "the width of the window never changes what the footer says" {
 }
 
 test "a standard terminal has room for everything about any page of a long book" {
-  layout = Book { pages: 9001, folding: each(Scheme.all), sheets_per_gathering: each(1, 12) }
+  layout = Book { pages: 9001, folding: each(Scheme.all), sizes: [each(1, 12)] }
   screen = screen_after(each("b", "g9000\r", "g5\r", end), layout)
   expect screen.contains("Nest") and screen.contains("Blanks") and not screen.contains("…")
 }
