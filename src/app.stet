@@ -1,6 +1,6 @@
 // What the binder is looking at, and the ways to move around. This knows nothing about the screen.
 import ./book { Book, Count, Sheet, max_count }
-import ./nesting { Sizes }
+import ./nesting { Sizes, max_sizes }
 import ./paper
 import ./scheme { Scheme }
 
@@ -175,22 +175,38 @@ pub fn App.submit_answer(edit self) {
   }
 }
 
-type Refusal { reason: Text }
+pub data Refusal { reason: Text }
 
 fn App.accept(edit self, question: Question, answer: Str) {
   match question {
     :page_count => @change_layout(Book { ..@layout, pages: parse_count(answer) })
-    :nesting => @set_nesting([parse_count(answer)])
+    :nesting => @set_nesting(parse_sizes(answer))
     :page_to_find => if not (answer.to_int() is some(page) and @find_page(page)) {
       fail Refusal { reason: "The pages run from 1 to {@layout.last_page()}." }
     }
   }
 }
 
+// Reads one size, or several with commas between them.
+pub fn parse_sizes(answer: Str) -> Sizes {
+  parts = answer.split(',').list()
+  var sizes = List<Count>()
+  for at, part in parts {
+    size = parse_count(part.trim()) catch refusal {
+      if parts.size == 1 { fail refusal }
+      fail Refusal { reason: "Size {at + 1} of {parts.size}: {refusal.reason}" }
+    }
+
+    sizes.push(size)
+  }
+
+  Sizes.of(sizes) else fail Refusal { reason: "Type at most {max_sizes} sizes." }
+}
+
 fn parse_count(answer: Str) -> Count {
   if answer.to_int() is some(number) and Count.of(number) is some(count) { return count }
 
-  is_too_large = answer.bytes.all(byte => byte.is_digit()) and answer.to_int() != 0
-  if is_too_large { fail Refusal { reason: "That's too many to count." } }
+  is_number = not answer.is_empty() and answer.bytes.all(byte => byte.is_digit())
+  if is_number and answer.to_int() != 0 { fail Refusal { reason: "That's too many to count." } }
   fail Refusal { reason: "Type a whole number, 1 or more." }
 }

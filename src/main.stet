@@ -4,10 +4,11 @@
 import cli
 import io
 import screen_io { ScreenIo }
+import system
 import tasks
 import terminal
 import extra/term_ui as ui
-import ./app { App, SaveOutcome }
+import ./app { App, SaveOutcome, parse_sizes }
 import ./book { Book, Count }
 import ./saving
 import ./scheme { Scheme }
@@ -20,12 +21,12 @@ claim never uses files except [saving.save]
 data Options {
   pages: Count?,
   folding: Scheme = :octavo,  // how each sheet is folded
-  nest: Count = 1,            // how many sheets nest in each gathering
+  nest: Text = "1",           // how many sheets nest in each gathering, as in 4 or 2,3,4
   thin: Bool,                 // leave spare sheets out of the last gathering
 }
 
 Options is cli.Cli {
-  pages as "PAGES", folding as "-f --folding", nest as "-n --nest", thin as "-t --thin"
+  pages as "PAGES", folding as "-f --folding", nest as "-n --nest SIZES", thin as "-t --thin"
 }
 
 // What's shown behind the opening question, if the command line gives no page count.
@@ -83,10 +84,14 @@ fn run_on_screen(edit app: App) -> ui.Ending {
 
 fn main() -> u8 {
   options = cli.read<Options>("foldsheet") catch e { return cli.report(e) }
+  sizes = parse_sizes(options.nest) catch refusal {
+    return cli.report(cli.invalid("foldsheet", "--nest: {system.unquoted_line(refusal.reason)}"))
+  }
+
   var app = App.new(Book {
     pages: options.pages else sample_pages,
     folding: options.folding,
-    sizes: [options.nest],
+    sizes,
     has_thin_end: options.thin,
   })
 

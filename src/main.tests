@@ -49,6 +49,26 @@ test "a book that can't be made is refused before the screen opens" {
   expect main() == 2 and Stdout.out.is_empty()
 }
 
+test "a bad list of sizes is refused with the reason" {
+  Env.arguments = ["--nest", each("3,0,4", "3,,4")]
+  expect main() == 2 and Stdout.out.is_empty()
+  expect Log.lines.any(
+    line => line.contains("--nest: Size 2 of 3: Type a whole number, 1 or more.")
+  )
+}
+
+test "--nest takes a list of sizes" {
+  run_as_written()
+  Env.arguments = ["100", "--folding", "quarto", "--nest", each("2,3,4", "2, 3, 4")]
+  Stdin.after(1s, "s")
+  Stdin.after(2s, "q")
+  expect main() == 0
+  binder.check_saved_text(
+    Book { pages: 100, folding: :quarto, sizes: [2, 3, 4] },
+    io.read_text("100pp-quarto-mixed.txt"),
+  )
+}
+
 test "with no page count, it begins by asking for one" {
   run_as_written()
   Stdin.after(1s, "48\r")

@@ -109,7 +109,8 @@ fn question_rows(edit prompt: Prompt, width: Int) -> Bool {
   var is_submitted = false
   ui.row(gap: 1, () => {
     if fits_one_row { ui.label(question, style: message_style) }
-    is_submitted = ui.text_input("answer", edit prompt.typed)
+    example = if prompt.question is :nesting { "such as 4 or 2,3,4" } else { "" }
+    is_submitted = ui.text_input("answer", edit prompt.typed, placeholder: example)
   })
 
   // An empty row is kept for the complaint only where that holds the footer to three rows.

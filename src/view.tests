@@ -255,6 +255,52 @@ test "the page count and the nesting can be typed" {
   expect screen_after("p 120 \rn5\r").contains("120 pages · octavo · 5 sheets to a gathering")
 }
 
+fn state_after(keys: Str, layout: Book = octavos) -> App {
+  var state = App.new(layout), session = ui.Session.new((80, 24))
+  session.send_keys(keys, uses_alt: false)
+  _ = render(edit session, edit state)
+  state
+}
+
+fn list_of(count: Int) -> Text { List.filled_by(count, at => "{at + 101}").join(",") }
+
+test "a list of sizes can be typed, with or without spaces" {
+  typed = each("3,4,5,6", "3, 4, 5, 6", " 3 ,4 , 5,6 ")
+  expect state_after("n{typed}\r").layout.sizes == [3, 4, 5, 6]
+  expect state_after("n{list_of(50)}\r").layout.sizes.size == 50
+}
+
+test "a bad list is refused whole, with the reason" {
+  (typed, reason): (Text, Text) = each(
+    ("3,0,4", "Size 2 of 3: Type a whole number, 1 or more."),
+    ("3,,4", "Size 2 of 3: Type a whole number, 1 or more."),
+    ("3,x", "Size 2 of 2: Type a whole number, 1 or more."),
+    ("3,", "Size 2 of 2: Type a whole number, 1 or more."),
+    ("3 4,5", "Size 1 of 2: Type a whole number, 1 or more."),
+    ("3,{book.max_count + 1}", "Size 2 of 2: That's too many to count."),
+    (list_of(51), "Type at most 50 sizes."),
+  )
+
+  expect screen_after("n{typed}\r").contains(reason)
+  expect state_after("n{typed}\r").layout == octavos
+}
+
+test "the end of a long list stays in sight while it's typed" {
+  columns = each(24, 40, 61, 80, 200)
+  for count in [3, 4, 5, 6, 10, 11, 20, 50] {
+    footer = reading.read_footer(frame_after("n{list_of(count)}", size: (columns, 24)).text())
+    expect footer.contains("{count + 99},{count + 100} Enter accept")
+  }
+}
+
+test "+ and - step every size, or none if one would go out of range" {
+  expect state_after("n3,1,90\r+").layout.sizes == [4, 2, 91]
+  expect state_after("n3,2,90\r-").layout.sizes == [2, 1, 89]
+  expect state_after("n3,1\r-").layout.sizes == [3, 1]
+  expect state_after("n90,1\r-").layout.sizes == [90, 1]
+  expect state_after("n3,{book.max_count}\r+").layout.sizes == [3, book.max_count]
+}
+
 test "Esc or an empty answer changes nothing, and keys are only text while a question is open" {
   expect screen_after("{each("p", "n", "g")}{each("\r", "12\x1b", "qft+\x1b")}") == screen_after("")
 }
@@ -300,12 +346,16 @@ test "no keys can hide the sheet" (choices: List<u8>) {
     "\r",
     "7\r",
     "93\r",
+    "2,5\r",
   ]
   typed = choices.first_items(60).map(choice => keys[choice % keys.size]).join("")
   expect frame_after(typed, size: (200, 40)).text().contains("turn over")
 }
 
 type SmallCount = Int where 1 <= it <= 70
+
+type SmallSize = Int where 1 <= it <= 5
+type FewSizes = List<SmallSize> where 2 <= it.size <= 6
 
 type Action =
   | next_sheet
@@ -319,6 +369,7 @@ type Action =
   | first_blank
   | set_pages(SmallCount)
   | set_nesting(SmallCount)
+  | set_sizes(FewSizes)
   | nest_more(is_shifted: Bool)
   | nest_fewer
   | next_folding
@@ -339,6 +390,7 @@ fn Action.keys(self) -> Text {
     :first_blank => "b"
     :set_pages(count) => "p{count}\r"
     :set_nesting(count) => "n{count}\r"
+    :set_sizes(sizes) => "n{sizes.map(size => "{size}").join(",")}\r"
     :nest_more(is_shifted) => if is_shifted { "+" } else { "=" }
     :nest_fewer => "-"
     :next_folding => "f"
@@ -399,6 +451,7 @@ fn Model.act(edit self, action: Action) {
     :first_blank => @go_to(@layout.pages + 1)
     :set_pages(count) => @layout.pages = count
     :set_nesting(count) => @layout.sizes = [count]
+    :set_sizes(sizes) => @layout.sizes = sizes.map(size => book.Count(size))
     :nest_more(_) => @step_sizes(1)
     :nest_fewer => if not @layout.sizes.has(1) { @step_sizes(-1) }
     :next_folding => @layout.folding = Scheme.all[(Int(@layout.folding) + 1) % 3]
@@ -443,6 +496,7 @@ test "every key does what the model says, from a blank in a thin last gathering"
     :go_to(9),
     :set_pages(each(3, 67)),
     :set_nesting(4),
+    :set_sizes([3, 1, 2]),
     :nest_more(each(false, true)),
     :nest_fewer,
     :next_folding,
