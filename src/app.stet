@@ -1,5 +1,5 @@
 // What the binder is looking at, and the ways to move around. This knows nothing about the screen.
-import ./book { Book, Count, Sheet, max_count }
+import ./book { Book, Count, Makeup, Sheet, max_count }
 import ./nesting { Sizes, max_sizes }
 import ./paper
 import ./scheme { Scheme }
@@ -152,11 +152,12 @@ pub fn App.nest_more(edit self, extra: Int) {
   if nesting.stepped(@layout.sizes, extra) is some(sizes) { @set_nesting(sizes) }
 }
 
-pub fn App.toggle_thin_end(edit self) {
+// Turning one makeup on turns any other off.
+pub fn App.toggle_makeup(edit self, makeup: Makeup) {
   claim never panics
   claim keeps_place(old self, self)
 
-  @change_layout(Book { ..@layout, has_thin_end: not @layout.has_thin_end })
+  @change_layout(Book { ..@layout, makeup: if @layout.makeup == makeup { :full } else { makeup } })
 }
 
 pub fn App.ask(edit self, question: Question) { @prompt = Prompt { question } }

@@ -1,5 +1,5 @@
 import ./binder
-import ./book { Count }
+import ./book { Count, Makeup }
 import ./nesting
 import ./reading
 import ./scheme { Scheme }
@@ -14,12 +14,12 @@ test "a book that's bound from the text reads in order, upright, with no spare p
   set_time_limit(120s)
   folding = each(Scheme.all)
   sizes: nesting.Sizes = each([1], [2], [3], [5], [3, 1], [1, 3, 2])
-  has_thin_end = each(false, true)
+  makeup = each(Makeup.all)
 
   // This tries every way for each listed gathering to end, and goes on to where the last repeats.
   full = sizes.sum() * folding.pages_per_sheet
   for pages in 1..=2 * full + 1 {
-    layout = Book { pages, folding, sizes, has_thin_end }
+    layout = Book { pages, folding, sizes, makeup }
     binder.check_saved_text(layout, text_of(layout))
   }
 }

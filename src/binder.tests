@@ -160,7 +160,9 @@ fn check_titles(sheets: [ShownSheet], gatherings: [Gathering]) {
 
 fn check_book_title(layout: Book, title: Str, sizes: [Int]) {
   start = "{layout.pages.with_noun("page")} · {layout.folding.name} · "
-  about_sizes = title.strip_prefix(start) else panic("{title} is another book's title")
+  end = if layout.makeup is :even { ", evened out" } else { "" }
+  about_sizes =
+    title.strip_prefix(start)?.strip_suffix(end) else panic("{title} is another book's title")
   numbers = numbers_in(about_sizes)
   match wording(about_sizes) {
     "# sheet to a gathering" | "# sheets to a gathering" => {
@@ -210,7 +212,7 @@ pub fn check_binding(layout: Book, sheets: [ShownSheet], title: Str, blanks_line
   expect gatherings.map(gathering => gathering.sheets.size) == wanted.sizes(layout)
   last = gatherings[gatherings.size - 1].pages
   blanks = last.count(page => page.is_blank)
-  expect blanks < if layout.has_thin_end { layout.folding.pages_per_sheet } else { last.size }
+  expect blanks < if layout.makeup is :full { last.size } else { layout.folding.pages_per_sheet }
 
   check_book_title(layout, title, gatherings.map(gathering => gathering.sheets.size))
   check_titles(sheets, gatherings)

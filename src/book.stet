@@ -4,19 +4,20 @@
 import ./nesting { Sizes }
 import ./paper
 import ./scheme { Panel, Scheme }
+import ./shares { Shares }
 
 // The spec sets no upper limit. This one only keeps the arithmetic in range.
 pub const max_count = 10_000_000_000_000_000
 pub type Count = Int where 1 <= it <= max_count
 
+// What's done about the sheets that the sizes call for and the pages don't need.
+pub type Makeup =
+  | full  // They're filled with blanks.
+  | thin  // They're left out of the last gathering.
+  | even  // They're left out, and the other sheets are shared among as many gatherings.
+
 // What the binder chooses. Everything else follows from it.
-pub data Book {
-  pages: Count,
-  folding: Scheme,
-  sizes: Sizes,
-  // Leave out the last gathering's spare sheets, in place of filling them with blanks.
-  has_thin_end: Bool = false,
-}
+pub data Book { pages: Count, folding: Scheme, sizes: Sizes, makeup: Makeup = :full }
 
 // A sheet, and its place in the nest that makes up its gathering.
 pub data Sheet {
@@ -45,8 +46,8 @@ pub fn Book.gathering_count(self) -> Int {
 pub fn Book.sheet_count(self) -> Int {
   // Every page has room, and there's not one sheet or gathering more than that takes.
   claim result * @folding.pages_per_sheet >= @pages
-  claim if @has_thin_end { (result - 1) * @folding.pages_per_sheet < @pages }
-  claim if not @has_thin_end { result == nesting.total(@sizes, @gathering_count()) }
+  claim if @makeup is not :full { (result - 1) * @folding.pages_per_sheet < @pages }
+  claim if @makeup is :full { result == nesting.total(@sizes, @gathering_count()) }
 
   @sheets_before(@gathering_count())
 }
@@ -55,9 +56,18 @@ pub fn Book.sheet_count(self) -> Int {
 pub fn Book.sheets_before(self, gathering: Int) -> Int {
   require 0 <= gathering <= @gathering_count()
 
-  asked_for = nesting.sheets_before(@sizes, gathering)
-  if @has_thin_end { min(asked_for, @sheets_needed()) } else { asked_for }
+  match @makeup {
+    :full => nesting.sheets_before(@sizes, gathering)
+    :thin => min(nesting.sheets_before(@sizes, gathering), @sheets_needed())
+    :even => @shares().sheets_before(gathering)
+  }
 }
+
+fn Book.gathering_of(self, sheet: Int) -> Int {
+  if @makeup is :even { @shares().gathering_of(sheet) } else { nesting.gathering_of(@sizes, sheet) }
+}
+
+fn Book.shares(self) -> Shares { Shares.of(@sheets_needed(), @gathering_count()) }
 
 pub fn Book.gathering_size(self, gathering: Int) -> Int {
   require 0 <= gathering < @gathering_count()
@@ -86,9 +96,9 @@ pub fn Book.last_page(self) -> Int { @sheet_count() * @folding.pages_per_sheet }
 pub fn Book.blank_count(self) -> Int {
   claim never panics
 
-  // These are the fewest blanks that fill out a gathering, or with a thin end, a sheet.
+  // These are the fewest blanks that fill out a gathering, or in a thin or even book, a sheet.
   spec last_size = nesting.size_of(@sizes, @gathering_count() - 1)
-  claim 0 <= result < @folding.pages_per_sheet * if @has_thin_end { 1 } else { last_size }
+  claim 0 <= result < @folding.pages_per_sheet * if @makeup is :full { last_size } else { 1 }
   claim (@pages + result) % @folding.pages_per_sheet == 0
   claim @pages + result == @last_page()
 
@@ -119,7 +129,7 @@ pub fn Book.sheet(self, index: Int) -> Sheet {
   claim index - result.outer_sheets == @sheets_before(result.gathering)
   claim index + result.inner_sheets + 1 == @sheets_before(result.gathering + 1)
 
-  gathering = nesting.gathering_of(@sizes, index)
+  gathering = @gathering_of(index)
   Sheet {
     folding: @folding,
     index,

@@ -28,7 +28,7 @@ test "blanks fill the last gathering, and a thin one needs fewer" {
   expect (full.gathering_count(), full.sheet_count(), full.blank_count()) == (2, 8, 29)
   expect full.sheets_with_blanks() == (4, 7)
 
-  thin = Book { ..full, has_thin_end: true }
+  thin = Book { ..full, makeup: :thin }
   expect (thin.gathering_count(), thin.sheet_count(), thin.blank_count()) == (2, 5, 5)
   expect thin.sheets_with_blanks() == (4, 4) and thin.side(4, :front) == [37, 36, 40, 33]
 }
@@ -52,8 +52,18 @@ test "sizes that the book doesn't reach make no gathering" {
   long = Book { ..short, pages: 60 }
   expect long.real_sizes() == [3, 4, 5, 6] and long.blank_count() == 12
 
-  thin = Book { ..long, has_thin_end: true }
+  thin = Book { ..long, makeup: :thin }
   expect thin.real_sizes() == [3, 4, 5, 3] and thin.blank_count() == 0
+}
+
+test "evening out keeps the gatherings, and shares the sheets that are needed, thicker first" {
+  book = Book { pages: 68, folding: :folio, sizes: [4], makeup: :even }
+  expect book.real_sizes() == [4, 4, 3, 3, 3] and book.blank_count() == 0
+  expect book.side(8, :front) == [44, 33] and book.side(8, :back) == [34, 43]
+
+  // A gathering can come out thicker than the size that it was given.
+  expect Book { ..book, sizes: [1, 30] }.real_sizes() == [9, 8]
+  expect Book { ..book, sizes: [30] }.real_sizes() == [17]
 }
 
 test "pages that fill their gatherings get no blanks" {
@@ -66,7 +76,7 @@ test "the ends of the largest and the smallest books can be found" {
     pages: each(1, max_count),
     folding: each(Scheme.all),
     sizes: List.filled(each(1, nesting.max_sizes), each(1, 3, max_count - 1, max_count)),
-    has_thin_end: each(false, true),
+    makeup: each(Makeup.all),
   }
 
   for page in [1, Int(book.pages), book.last_page()] {

@@ -8,7 +8,8 @@ import ./scheme { Fold }
 const label_width = 7
 
 pub fn book_title(layout: Book) -> Text {
-  "{layout.pages.with_noun("page")} · {layout.folding.name} · {real_sizes(layout)}"
+  title = "{layout.pages.with_noun("page")} · {layout.folding.name} · {real_sizes(layout)}"
+  if layout.makeup is :even { "{title}, evened out" } else { title }
 }
 
 // This stays short however many sizes there are, so that it never crowds out the sheet.
@@ -17,7 +18,7 @@ fn real_sizes(layout: Book) -> Text {
   usual = "{thickest.with_noun("sheet")} to a gathering"
   if thinnest == thickest {
     usual
-  } else if nesting.only_size(layout.sizes) is not none {
+  } else if layout.makeup is :thin and nesting.only_size(layout.sizes) is not none {
     "{usual}, {thinnest} in the last"
   } else {
     "{thinnest}–{usual}"

@@ -2,14 +2,19 @@ const quartos = Book { pages: 35, folding: :quarto, sizes: [3] }
 
 test "the title says when the last gathering is thinner" {
   expect book_title(quartos) == "35 pages · quarto · 3 sheets to a gathering"
-  expect book_title(Book { ..quartos, has_thin_end: true })
+  expect book_title(Book { ..quartos, makeup: :thin })
     == "35 pages · quarto · 3 sheets to a gathering, 2 in the last"
 }
 
 test "the title gives only sizes that the book really has" {
   expect real_sizes(Book { ..quartos, sizes: [1, 3, 2, 9] }) == "1–3 sheets to a gathering"
   expect real_sizes(Book { ..quartos, sizes: [3, 3, 9] }) == "3 sheets to a gathering"
-  expect real_sizes(Book { ..quartos, sizes: [9], has_thin_end: true }) == "5 sheets to a gathering"
+  expect real_sizes(Book { ..quartos, sizes: [9], makeup: :thin }) == "5 sheets to a gathering"
+}
+
+test "the title says when a book is evened out" {
+  expect book_title(Book { pages: 68, folding: :folio, sizes: [4], makeup: :even })
+    == "68 pages · folio · 3–4 sheets to a gathering, evened out"
 }
 
 test "a sheet's title gives its place in the nest" {

@@ -23,10 +23,15 @@ data Options {
   folding: Scheme = :octavo,  // how each sheet is folded
   nest: Text = "1",           // how many sheets nest in each gathering, as in 4 or 2,3,4
   thin: Bool,                 // leave spare sheets out of the last gathering
-}
+  even: Bool,                 // leave them out, and share the others evenly among the gatherings
+} where not (thin and even), "--thin and --even can't be used together"
 
 Options is cli.Cli {
-  pages as "PAGES", folding as "-f --folding", nest as "-n --nest SIZES", thin as "-t --thin"
+  pages as "PAGES",
+  folding as "-f --folding",
+  nest as "-n --nest SIZES",
+  thin as "-t --thin",
+  even as "-e --even"
 }
 
 // What's shown behind the opening question, if the command line gives no page count.
@@ -92,7 +97,7 @@ fn main() -> u8 {
     pages: options.pages else sample_pages,
     folding: options.folding,
     sizes,
-    has_thin_end: options.thin,
+    makeup: if options.even { :even } else if options.thin { :thin } else { :full },
   })
 
   if options.pages is none { app.ask(:page_count) }

@@ -44,8 +44,9 @@ test "it says so if there's no terminal" {
 }
 
 test "a book that can't be made is refused before the screen opens" {
-  Env.arguments =
-    each("0", "-3", "ten", "8 --nest 0", "8 --folding sexto").words().map(word => copy word)
+  Env.arguments = each("0", "-3", "ten", "8 --nest 0", "8 --folding sexto", "--even --thin")
+    .words()
+    .map(word => copy word)
   expect main() == 2 and Stdout.out.is_empty()
 }
 
@@ -66,6 +67,18 @@ test "--nest takes a list of sizes" {
   binder.check_saved_text(
     Book { pages: 100, folding: :quarto, sizes: [2, 3, 4] },
     io.read_text("100pp-quarto-mixed.txt"),
+  )
+}
+
+test "--even starts with the book evened out" {
+  run_as_written()
+  Env.arguments = ["100", "--folding", "quarto", "--nest", "3,4,5", "--even"]
+  Stdin.after(1s, "s")
+  Stdin.after(2s, "q")
+  expect main() == 0
+  binder.check_saved_text(
+    Book { pages: 100, folding: :quarto, sizes: [3, 4, 5], makeup: :even },
+    io.read_text("100pp-quarto-mixed-even.txt"),
   )
 }
 
@@ -101,10 +114,7 @@ test "the file binds into the book that the keys chose, and has the sheet that t
   expect main() == 0
 
   text = io.read_text("35pp-quarto-nest3-thin.txt")
-  binder.check_saved_text(
-    Book { pages: 35, folding: :quarto, sizes: [3], has_thin_end: true },
-    text,
-  )
+  binder.check_saved_text(Book { pages: 35, folding: :quarto, sizes: [3], makeup: :thin }, text)
 
   (screen, saved) = (last_screen(), reading.read_saved(text))
   expect screen.title == saved.title and screen.sheet == saved.sheets[4]

@@ -47,7 +47,7 @@ fn discard(draft: Path) {
 
 fn file_name(layout: Book, attempt: Int) -> Text {
   sizes: Text = if nesting.only_size(layout.sizes) is some(size) { "nest{size}" } else { "mixed" }
-  thin = if layout.has_thin_end { "-thin" } else { "" }
+  makeup: Text = if layout.makeup is :full { "" } else { "-{layout.makeup.name}" }
   number: Text = if attempt > 1 { ".{attempt}" } else { "" }
-  "{layout.pages}pp-{layout.folding.name}-{sizes}{thin}{number}.txt"
+  "{layout.pages}pp-{layout.folding.name}-{sizes}{makeup}{number}.txt"
 }

@@ -15,13 +15,14 @@ test "the file is named after the layout, and is all that's left" {
   expect save(quartos) == "40pp-quarto-nest2.txt"
   expect io.list_names(".") == ["40pp-quarto-nest2.txt"]
   expect io.read("40pp-quarto-nest2.txt") == expected_text()
-  expect save(Book { ..quartos, has_thin_end: true }) == "40pp-quarto-nest2-thin.txt"
+  expect save(Book { ..quartos, makeup: :thin }) == "40pp-quarto-nest2-thin.txt"
+  expect save(Book { ..quartos, makeup: :even }) == "40pp-quarto-nest2-even.txt"
 }
 
 test "the name says mixed if the typed sizes differ, even where the book doesn't reach them" {
   expect save(Book { ..quartos, sizes: [2, 2] }) == "40pp-quarto-nest2.txt"
   expect save(Book { ..quartos, sizes: [2, 2, 2, 3] }) == "40pp-quarto-mixed.txt"
-  expect save(Book { ..quartos, sizes: [2, 4], has_thin_end: true }) == "40pp-quarto-mixed-thin.txt"
+  expect save(Book { ..quartos, sizes: [2, 4], makeup: :thin }) == "40pp-quarto-mixed-thin.txt"
 }
 
 test "a file or a folder that has the name is left alone" {

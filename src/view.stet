@@ -23,7 +23,8 @@ const layout_keys = [
   ("p", "page count"),
   ("f", "folding"),
   ("n + -", "nesting"),
-  ("t", "thin last gathering"),
+  ("t", "thin end"),
+  ("e", "even out"),
 ]
 
 // The words are written to fit this, and are centered under the drawing in a wider window.
@@ -123,7 +124,7 @@ fn question_rows(edit prompt: Prompt, width: Int) -> Bool {
 }
 
 fn thin_end_hint(layout: Book) -> List<Run> {
-  fewest = Book { ..layout, has_thin_end: true }.blank_count()
+  fewest = Book { ..layout, makeup: :thin }.blank_count()
   if fewest == layout.blank_count() { return [] }
   [
     Run {
@@ -160,7 +161,8 @@ fn handle_keys(edit state: App) {
   if ui.is_pressed(:char('f')) { state.next_scheme() }
   if ui.is_pressed(:char('+')) or ui.is_pressed(:char('=')) { state.nest_more(1) }
   if ui.is_pressed(:char('-')) { state.nest_more(-1) }
-  if ui.is_pressed(:char('t')) { state.toggle_thin_end() }
+  if ui.is_pressed(:char('t')) { state.toggle_makeup(:thin) }
+  if ui.is_pressed(:char('e')) { state.toggle_makeup(:even) }
 
   // The view touches no files. It hands over to main, which saves.
   if ui.is_pressed(:char('s')) { ui.hand_over() }

@@ -1,6 +1,7 @@
 // A Session runs the view with no terminal.
 import ./bench
 import ./binder
+import ./book { Makeup }
 import ./nesting
 import ./reading { Screen }
 import ./scheme { Scheme }
@@ -61,13 +62,13 @@ test "a book that's bound from the screen reads in order, and the saved text has
   set_time_limit(120s)
   folding = each(Scheme.all)
   sizes: nesting.Sizes = each([1], [2], [3], [1, 3, 2])
-  has_thin_end = each(false, true)
+  makeup = each(Makeup.all)
 
   // The narrow window wraps the steps, and the large ones have taller panels than the text has.
   size = each((80, 24), (64, 36), (120, 40), (240, 75))
   full = sizes.sum() * folding.pages_per_sheet
   for pages in [1, full - 1, full, full + 2, 2 * full + folding.pages_per_sheet / 2 + 1] {
-    check_screens(Book { pages, folding, sizes, has_thin_end }, size)
+    check_screens(Book { pages, folding, sizes, makeup }, size)
   }
 }
 
@@ -154,7 +155,7 @@ test "a thin last gathering is offered only when it saves blanks" {
   expect screen_after("").contains("26 at the end: pages 71–96, sheets 5–6. Press t for only 10.")
   expect screen_after("t").contains("10 at the end: pages 71–80, sheet 5.\n")
   expect screen_after("", Book { ..octavos, pages: 80 }).contains("Press t for none.")
-  expect not screen_after("-").contains("Press t")
+  expect not screen_after("-").contains("Press t") and not screen_after("e").contains("Press t")
 }
 
 test "t leaves as many blanks as the screen offered" {
@@ -217,7 +218,7 @@ test "going to each page of a book tells truly where it is and what's on its bac
     pages: 53,
     folding: each(Scheme.all),
     sizes: [each(1, 3)],
-    has_thin_end: each(false, true),
+    makeup: each(Makeup.all),
   }
 
   for page in 1..=layout.last_page() { check_answer(frame_after("g{page}\r", layout), page) }
@@ -341,6 +342,7 @@ test "no keys can hide the sheet" (choices: List<u8>) {
     "n",
     "f",
     "t",
+    "e",
     "+",
     "-",
     "\r",
@@ -355,7 +357,6 @@ test "no keys can hide the sheet" (choices: List<u8>) {
 type SmallCount = Int where 1 <= it <= 70
 
 type SmallSize = Int where 1 <= it <= 5
-type FewSizes = List<SmallSize> where 2 <= it.size <= 6
 
 type Action =
   | next_sheet
@@ -369,11 +370,12 @@ type Action =
   | first_blank
   | set_pages(SmallCount)
   | set_nesting(SmallCount)
-  | set_sizes(FewSizes)
+  | set_sizes(SmallSize, SmallSize, SmallSize)
   | nest_more(is_shifted: Bool)
   | nest_fewer
   | next_folding
   | toggle_thin
+  | toggle_even
 
 type Actions = List<Action> where it.size <= 30
 
@@ -390,11 +392,12 @@ fn Action.keys(self) -> Text {
     :first_blank => "b"
     :set_pages(count) => "p{count}\r"
     :set_nesting(count) => "n{count}\r"
-    :set_sizes(sizes) => "n{sizes.map(size => "{size}").join(",")}\r"
+    :set_sizes(first, second, third) => "n{first},{second}, {third}\r"
     :nest_more(is_shifted) => if is_shifted { "+" } else { "=" }
     :nest_fewer => "-"
     :next_folding => "f"
     :toggle_thin => "t"
+    :toggle_even => "e"
   }
 }
 
@@ -451,11 +454,12 @@ fn Model.act(edit self, action: Action) {
     :first_blank => @go_to(@layout.pages + 1)
     :set_pages(count) => @layout.pages = count
     :set_nesting(count) => @layout.sizes = [count]
-    :set_sizes(sizes) => @layout.sizes = sizes.map(size => book.Count(size))
+    :set_sizes(first, second, third) => @layout.sizes = [first, second, third]
     :nest_more(_) => @step_sizes(1)
     :nest_fewer => if not @layout.sizes.has(1) { @step_sizes(-1) }
     :next_folding => @layout.folding = Scheme.all[(Int(@layout.folding) + 1) % 3]
-    :toggle_thin => @layout.has_thin_end = not @layout.has_thin_end
+    :toggle_thin => @layout.makeup = if @layout.makeup is :thin { :full } else { :thin }
+    :toggle_even => @layout.makeup = if @layout.makeup is :even { :full } else { :even }
   }
 
   if @page > @last_page() {
@@ -484,7 +488,7 @@ test "after any keys, the screen shows the sheet that a plain model expects" (ac
   check_actions(actions)
 }
 
-test "every key does what the model says, from a blank in a thin last gathering" {
+test "every key does what the model says, from a blank in a thin or an evened book" {
   action: Action = each(
     :next_sheet,
     :next_sheet_by_space,
@@ -496,14 +500,15 @@ test "every key does what the model says, from a blank in a thin last gathering"
     :go_to(9),
     :set_pages(each(3, 67)),
     :set_nesting(4),
-    :set_sizes([3, 1, 2]),
+    :set_sizes(3, 1, 2),
     :nest_more(each(false, true)),
     :nest_fewer,
     :next_folding,
     :toggle_thin,
+    :toggle_even,
   )
 
-  check_actions([:toggle_thin, :first_blank, action, :first_sheet, action])
+  check_actions([each(:toggle_thin, :toggle_even), :first_blank, action, :first_sheet, action])
 }
 
 test "a save's outcome is shown until the next key" {
@@ -546,6 +551,7 @@ test "the width of the window never changes what the footer says" {
 
 test "a standard terminal has room for everything about any page of a long book" {
   layout = Book { pages: 9001, folding: each(Scheme.all), sizes: [each(1, 12)] }
-  screen = screen_after(each("b", "g9000\r", "g5\r", end), layout)
+  makeup = each("", "t", "e", "n{list_of(50)}\r")
+  screen = screen_after("{makeup}{each("b", "g9000\r", "g5\r", end)}", layout)
   expect screen.contains("Nest") and screen.contains("Blanks") and not screen.contains("…")
 }

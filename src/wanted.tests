@@ -10,8 +10,15 @@ pub fn sizes(layout: Book) -> List<Int> {
     made.push(layout.sizes[min(made.size, layout.sizes.size - 1)])
   }
 
-  while layout.has_thin_end and (made.sum() - 1) * whole >= layout.pages {
-    made[made.size - 1] -= 1
+  needed = layout.pages.ceil_div(whole)
+  match layout.makeup {
+    :full => {}
+    :thin => while made.sum() > needed { made[made.size - 1] -= 1 }
+    :even => {
+      // The sheets are dealt out like cards.
+      made = made.map(_ => 0)
+      for sheet in 0..needed { made[sheet % made.size] += 1 }
+    }
   }
 
   made
@@ -22,7 +29,8 @@ data Stretch { size: Int, count: Int }
 
 // Says the same as `sizes`, for a book of any length.
 fn stretches(layout: Book) -> List<Stretch> {
-  var made = List<Stretch>(), left = layout.pages.ceil_div(layout.folding.pages_per_sheet)
+  needed = layout.pages.ceil_div(layout.folding.pages_per_sheet)
+  var made = List<Stretch>(), left = needed
   for at, size in layout.sizes {
     // This leaves out the book's last gathering.
     fitting = (left - 1) / size
@@ -30,12 +38,17 @@ fn stretches(layout: Book) -> List<Stretch> {
     made.push(Stretch { size, count })
     left -= size * count
     if count == 0 or at == layout.sizes.size - 1 {
-      made.push(Stretch { size: if layout.has_thin_end { left } else { size }, count: 1 })
+      made.push(Stretch { size: if layout.makeup is :thin { left } else { size }, count: 1 })
       break
     }
   }
 
-  made
+  if layout.makeup is not :even { return made }
+
+  count = made.sum(stretch => stretch.count)
+  thickest = needed.ceil_div(count)
+  short = thickest * count - needed
+  [Stretch { size: thickest, count: count - short }, Stretch { size: thickest - 1, count: short }]
 }
 
 pub data Gathering { number: Int, sheets_before: Int, size: Int }
