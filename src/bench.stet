@@ -2,6 +2,7 @@
 import ./book { Book }
 import ./captions
 import ./diagram
+import ./plan
 
 const panel_height = 5
 const rule = "─".repeat(78)
@@ -11,9 +12,12 @@ const legend = """
   nested, stack the gatherings in order, the first on top.
   """
 
-// Passes the text to `add` a sheet at a time, so that a long book is never all in memory.
+// Passes the text to `add` a row or a sheet at a time, so that a long book is never all in memory.
 pub fn write<E>(layout: Book, add: fn(Str) fails E) {
   add("{captions.book_title(layout)}\n{captions.plain(captions.blanks(layout))}\n\n{legend}\n")
+  columns = plan.Table.new(layout)
+  add("\n{plan.totals(layout)}\n{columns.heading()}\n")
+  for index in 0..layout.gathering_count() { add("{columns.row(layout.gathering(index))}\n") }
   for index in 0..layout.sheet_count() { add(sheet_text(layout, index)) }
 }
 

@@ -50,3 +50,29 @@ test "the text begins with the book and its blanks, and fits 80 columns" {
   expect lines[1].starts_with("Blanks {layout.blank_count()} at the end: ")
   expect lines.all(line => line.char_count() <= 80)
 }
+
+test "the whole plan comes before the first sheet" {
+  text = text_of(Book { pages: 70, folding: :folio, sizes: [4], makeup: :even })
+  expect text.lines()[7..16] == [
+    "Plan: 5 gatherings · 18 sheets · 2 blanks",
+    "Gathering  Size  Sheets  Pages  Middle  Blanks",
+    "1          4     1–4     1–16   8, 9",
+    "2          4     5–8     17–32  24, 25",
+    "3          4     9–12    33–48  40, 41",
+    "4          3     13–15   49–60  54, 55",
+    "5          3     16–18   61–72  66, 67  2",
+    "",
+    rule,
+  ]
+
+  expect reading.read_saved(text_of(Book { pages: 400, folding: :folio, sizes: [4] })).plan.size
+    == 25
+}
+
+test "the plan's columns line up when an early gathering is far thicker than the last" {
+  layout = Book { pages: 500_000, folding: :folio, sizes: [124_990, 9, 1] }
+  columns = plan.Table.new(layout)
+  rows = [0, 1, 2].map(index => columns.row(layout.gathering(index)))
+  read = reading.read_table(columns.heading(), rows.map(row => row[..]))
+  expect read.map(row => row.sheets) == [(1, 124_990), (124_991, 124_999), (125_000, 125_000)]
+}

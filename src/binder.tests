@@ -5,7 +5,7 @@
 // Steps have to match word for word, since one changed word can turn a step into its opposite. To
 // reword a step, teach the binder to do what the new words say.
 import ./book { Book }
-import ./reading { Page, ShownSheet, numbers_in, wording }
+import ./reading { Page, PlanRow, ShownSheet, numbers_in, wording }
 import ./wanted
 
 pub const turn_step = "Turn sideways, like a book's page. The top edge stays on top; ● goes right."
@@ -232,6 +232,30 @@ pub fn check_saved_text(layout: Book, text: Str) {
     ].join(" ")
 
   check_binding(layout, saved.sheets, saved.title, saved.blanks_line)
+  expect saved.plan == plan_of(saved.sheets) and saved.totals == totals_of(saved.plan)
+}
+
+// Binds the sheets, and then writes down what each gathering turned out to be.
+pub fn plan_of(sheets: [ShownSheet]) -> List<PlanRow> {
+  gatherings = bind(sheets)
+  List.filled_by(gatherings.size, earlier => {
+    (numbers, pages) = (gatherings[earlier].sheets, gatherings[earlier].pages)
+    PlanRow {
+      number: earlier + 1,
+      size: numbers.size,
+      sheets: (numbers[0], numbers[numbers.size - 1]),
+      pages: (pages[0].number, pages[pages.size - 1].number),
+      middle: (pages[pages.size / 2 - 1].number, pages[pages.size / 2].number),
+      blanks: pages.count(page => page.is_blank),
+    }
+  })
+}
+
+pub fn totals_of(plan: [PlanRow]) -> Text {
+  count = plan.sum(row => row.blanks)
+  blanks: Text = if count == 0 { "no blanks" } else { count.with_noun("blank") }
+  sheets = plan.sum(row => row.size).with_noun("sheet")
+  "Plan: {plan.size.with_noun("gathering")} · {sheets} · {blanks}"
 }
 
 // Folds one sheet of a book that may be too long to bind, and checks that it has the right pages.

@@ -29,6 +29,18 @@ pub data Sheet {
   inner_sheets: Int,
 }
 
+// What the plan says of one gathering.
+pub data Gathering {
+  index: Int,
+  first_sheet: Int,
+  size: Int,
+  first_page: Int,
+  last_page: Int,
+  // The two pages that face each other where it's sewn.
+  middle: (Int, Int),
+  blanks: Int,
+}
+
 pub data Place { sheet: Int, panel: Panel }
 
 fn Book.sheets_needed(self) -> Int { @pages.ceil_div(@folding.pages_per_sheet) }
@@ -73,6 +85,25 @@ pub fn Book.gathering_size(self, gathering: Int) -> Int {
   require 0 <= gathering < @gathering_count()
 
   @sheets_before(gathering + 1) - @sheets_before(gathering)
+}
+
+pub fn Book.gathering(self, index: Int) -> Gathering {
+  require 0 <= index < @gathering_count()
+
+  first_sheet = @sheets_before(index)
+  size = @gathering_size(index)
+  pages_before = first_sheet * @folding.pages_per_sheet
+  half = size * (@folding.pages_per_sheet / 2)
+  last_page = pages_before + 2 * half
+  Gathering {
+    index,
+    first_sheet,
+    size,
+    first_page: pages_before + 1,
+    last_page,
+    middle: (pages_before + half, pages_before + half + 1),
+    blanks: max(last_page - @pages, 0),
+  }
 }
 
 // Returns the sizes of the thinnest gathering and the thickest.

@@ -141,15 +141,66 @@ pub fn read_sheet(text: Str) -> ShownSheet {
   }
 }
 
-pub data SavedText { title: Text, blanks_line: Text, legend: Text, sheets: List<ShownSheet> }
+// One row of the plan. Gatherings and sheets are numbered from 1, as they're shown.
+pub data PlanRow {
+  number: Int,
+  size: Int,
+  sheets: (Int, Int),
+  pages: (Int, Int),
+  middle: (Int, Int),
+  blanks: Int = 0,
+}
+
+const plan_headings = ["Gathering", "Size", "Sheets", "Pages", "Middle", "Blanks"]
+
+// A cell is whatever stands under its heading, so the columns have to line up.
+pub fn read_table(heading: Str, lines: [Str]) -> List<PlanRow> {
+  expect heading.words().list() == plan_headings
+  starts = plan_headings.map(word => heading.find_bytes(word) else panic("{word} is missing"))
+  lines.map(line => {
+    picture = Picture { lines: [line.char_list()] }
+    read_cells(List.filled_by(starts.size, at => {
+      picture.words(starts[at], starts.get(at + 1) else line.size, 0, 1)
+    }))
+  })
+}
+
+fn read_cells(cells: [Text]) -> PlanRow {
+  numbers = cells.map(cell => numbers_in(cell))
+  is_lone_sheet = numbers[1] == [1]
+  has_blanks = not cells[5].is_empty()
+  expect cells.map(cell => wording(cell)).join("|")
+    == "#|#|{if is_lone_sheet { "#" } else { "#–#" }}|#–#|#, #|{if has_blanks { "#" } else { "" }}"
+  expect numbers[5] != [0]
+  PlanRow {
+    number: numbers[0][0],
+    size: numbers[1][0],
+    sheets: (numbers[2][0], numbers[2][numbers[2].size - 1]),
+    pages: (numbers[3][0], numbers[3][1]),
+    middle: (numbers[4][0], numbers[4][1]),
+    blanks: if has_blanks { numbers[5][0] } else { 0 },
+  }
+}
+
+pub data SavedText {
+  title: Text,
+  blanks_line: Text,
+  legend: Text,
+  totals: Text,
+  plan: List<PlanRow>,
+  sheets: List<ShownSheet>,
+}
 
 pub fn read_saved(text: Str) -> SavedText {
   sections = text.split_text("\n{"─".repeat(78)}\n").list()
-  preface = sections[0].lines()
+  paragraphs = sections[0].split_text("\n\n").map(paragraph => paragraph.lines())
+  [top, legend, plan] = paragraphs else panic("the text has no legend or no plan")
   SavedText {
-    title: preface[0],
-    blanks_line: single_spaced(preface[1]),
-    legend: unwrapped(preface[2..]),
+    title: top[0],
+    blanks_line: single_spaced(top[1]),
+    legend: unwrapped(legend),
+    totals: plan[0],
+    plan: read_table(plan[1], plan[2..]),
     sheets: sections[1..].map(section => read_sheet(section)),
   }
 }
