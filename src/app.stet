@@ -18,6 +18,8 @@ pub type App {
   pub readonly page: Int = 1,
   // True if the binder asked for this very page, and didn't just flip to its sheet.
   pub readonly is_page_marked: Bool = false,
+  // The plan takes the place of the sheet, and marks that sheet's gathering.
+  pub is_plan_shown: Bool = false,
   pub prompt: Prompt? = none,
   // How the last save ended. It's shown until the next key.
   pub save_outcome: SaveOutcome? = none,
@@ -52,12 +54,13 @@ pub fn App.show_sheet(edit self, index: Int) {
 // Returns false if the book has no such page.
 pub fn App.find_page(edit self, page: Int) -> Bool {
   claim @layout == old @layout and result == (1 <= page <= @layout.last_page())
-  claim if result { @page == page and @is_page_marked }
+  claim if result { @page == page and @is_page_marked and not @is_plan_shown }
   claim if not result { identical(self, old self) }
 
   if not (1 <= page <= @layout.last_page()) { return false }
   @page = page
   @is_page_marked = true
+  @is_plan_shown = false
   true
 }
 
@@ -68,7 +71,10 @@ pub fn App.find_first_blank(edit self) {
   claim if @layout.blank_count() == 0 {
     identical(self, old self)
   } else {
-    @is_page_marked and @layout.is_blank(@page) and not @layout.is_blank(@page - 1)
+    @is_page_marked
+      and not @is_plan_shown
+      and @layout.is_blank(@page)
+      and not @layout.is_blank(@page - 1)
   }
 
   _ = @find_page(@layout.pages + 1)

@@ -21,7 +21,7 @@ fn real_sizes(layout: Book) -> Text {
   } else if layout.makeup is :thin and nesting.only_size(layout.sizes) is not none {
     "{usual}, {thinnest} in the last"
   } else {
-    "{thinnest}–{usual}"
+    "{thinnest.with_commas()}–{usual}"
   }
 }
 

@@ -5,14 +5,16 @@ const headings: List<Text> = ["Gathering", "Size", "Sheets", "Pages", "Middle", 
 const column_gap = "  "
 
 pub fn totals(layout: Book) -> Text {
-  gatherings = layout.gathering_count().with_noun("gathering")
-  blanks: Text = if layout.blank_count() == 0 {
-    "no blanks"
-  } else {
-    layout.blank_count().with_noun("blank")
-  }
+  gatherings = counted(layout.gathering_count(), "gathering")
+  sheets = counted(layout.sheet_count(), "sheet")
+  "Plan: {gatherings} · {sheets} · {counted(layout.blank_count(), "blank")}"
+}
 
-  "Plan: {gatherings} · {layout.sheet_count().with_noun("sheet")} · {blanks}"
+// Unlike `with_noun` this puts no commas in a number, since here they go between numbers.
+table counted(count: Int, noun: Str) -> Text {
+  0 | _ => "no {noun}s"
+  1 | _ => "1 {noun}"
+  _ | _ => "{count} {noun}s"
 }
 
 // The columns suit every row of the book, so they don't shift as it scrolls.
@@ -30,6 +32,7 @@ pub fn Table.new(layout: Book) -> Table {
   Table { widths }
 }
 
+pub fn Table.width(self) -> Int { @widths.sum() + column_gap.size * (@widths.size - 1) }
 pub fn Table.heading(self) -> Text { @line(headings) }
 pub fn Table.row(self, gathering: Gathering) -> Text { @line(cells(gathering)) }
 
@@ -52,3 +55,15 @@ fn sheet_numbers(gathering: Gathering) -> Text {
   first = gathering.first_sheet + 1
   if gathering.size == 1 { "{first}" } else { "{first}–{gathering.first_sheet + gathering.size}" }
 }
+
+// Says all that a row of the table does, and needs no headings.
+pub fn in_words(gathering: Gathering) -> Text {
+  sheets = "{counted(gathering.size, "sheet")} ({sheet_numbers(gathering)})"
+  pages = "pages {gathering.first_page}–{gathering.last_page}"
+  middle = "middle {gathering.middle.0} and {gathering.middle.1}"
+  text = "Gathering {gathering.index + 1}: {sheets}, {pages}, {middle}"
+  if gathering.blanks == 0 { text } else { "{text}, {counted(gathering.blanks, "blank")}" }
+}
+
+// No part of `in_words` that has to stay on one line is wider. A number may have three marks on it.
+pub fn longest_word(layout: Book) -> Int { max("Gathering".size, "{layout.last_page()}".size + 3) }

@@ -182,6 +182,68 @@ fn read_cells(cells: [Text]) -> PlanRow {
   }
 }
 
+// The words are a sentence of its own for each row, which may be wrapped.
+fn read_sentence(text: Str) -> PlanRow {
+  (number, rest) = text.trim_prefix("Gathering ").cut_text(": ")
+  parts = (rest else panic("a row is cut off: {text}")).split_text(", ").list()
+  expect parts.size is 3 | 4
+  (size, sheets) = parts[0].cut_text(" (")
+  expect size == numbers_in(size)[0].with_noun("sheet").replace(",", "")
+  blanks = parts.get(3) else ""
+  expect blanks.is_empty() or blanks == numbers_in(blanks)[0].with_noun("blank").replace(",", "")
+  read_cells([
+    number,
+    size.cut(' ').0,
+    sheets?.strip_suffix(")") else panic("a row has no sheets: {text}"),
+    parts[1].strip_prefix("pages ") else panic("a row has no pages: {text}"),
+    parts[2].replace(" and ", ", ").strip_prefix("middle ") else panic("no middle: {text}"),
+    blanks.cut(' ').0,
+  ])
+}
+
+// `above` and `below` count the rows that the screen says it leaves out.
+pub data ShownPlan { totals: Text, rows: List<PlanRow>, marked: PlanRow, above: Int, below: Int }
+
+// Returns none if the screen has no part of a row. Otherwise this fails the test unless every row
+// is whole, and just one is marked.
+pub fn read_plan(text: Str) -> ShownPlan? {
+  all_lines = text.lines()
+  rule = all_lines.find_last_where(line => line.contains("──")) else all_lines.size
+  top = all_lines.find_where(line => line.contains("Gathering")) else {
+    expect not ["▶", "middle", "More"].any(word => text.contains(word))
+    return none
+  }
+
+  end = all_lines.find_where(line => line.contains("More")) else rule
+  lines = all_lines[top..end].filter(line => not line.is_blank())
+  expect text.count("▶") == 1
+
+  var rows = List<PlanRow>(), marked = 0
+  if lines[0].contains("Size") {
+    unmarked = lines[1..].map(line => line.replace("▶", " "))
+    rows = read_table(lines[0], unmarked.map(line => line[..]))
+    marked = lines[1..].find_where(line => line.contains("▶")) else panic("no row is marked")
+  } else {
+    words = unwrapped(lines)
+    rows = words.replace("▶ ", "").split_text(" Gathering ").map(row => read_sentence(row))
+    marked = words.cut_text("▶ Gathering").0.count("Gathering")
+  }
+
+  notice = unwrapped(all_lines[end..rule])
+  counts = numbers_in(notice)
+  (above, below) = match wording(notice) {
+    "" => (0, 0)
+    "More rows: # above" => (counts[0], 0)
+    "More rows: # below" => (0, counts[0])
+    "More rows: # above, # below" => (counts[0], counts[1])
+    else => panic("can't read {notice}")
+  }
+
+  heading = unwrapped(all_lines[..top])
+  totals = heading[heading.find_bytes("Plan: ") else panic("the plan has no totals")..]
+  ShownPlan { totals, rows, marked: rows[marked], above, below }
+}
+
 pub data SavedText {
   title: Text,
   blanks_line: Text,

@@ -5,6 +5,8 @@ import ./app { App, Prompt, Question }
 import ./book { Book }
 import ./captions
 import ./diagram
+import ./plan
+import ./plan_view
 
 const message_style = Style { color: :green, bold: true }
 const warning_style = Style { color: :yellow }
@@ -25,6 +27,7 @@ const layout_keys = [
   ("n + -", "nesting"),
   ("t", "thin end"),
   ("e", "even out"),
+  ("o", "plan"),
 ]
 
 // The words are written to fit this, and are centered under the drawing in a wider window.
@@ -35,17 +38,38 @@ const answer_width = 19
 
 // This runs again after every key, so it changes the state only inside a handler.
 pub fn show(edit state: App) {
-  sheet_title = captions.sheet_title(state.layout, state.sheet())
+  heading = if state.is_plan_shown {
+    plan.totals(state.layout)
+  } else {
+    captions.sheet_title(state.layout, state.sheet())
+  }
+
   ui.text(captions.book_title(state.layout), style: Style { reverse: true }, align: :center)
-  ui.text(sheet_title, style: Style { bold: true }, align: :center)
-  ui.with_size((columns, _) => {
+  ui.text(heading, style: Style { bold: true }, align: :center)
+  ui.with_size((columns, all_rows) => {
     margin = max(1, (columns - text_width) / 2)
-    ui.with_size((_, rows) => sheet_and_steps(state, columns, rows, margin))
+    width = columns - 2 * margin
+    ui.with_size((_, rows) => if state.is_plan_shown {
+      plan_rows(state, columns, rows)
+    } else {
+      sheet_and_steps(state, columns, rows, margin)
+    })
+
+    has_help = has_room_for_help(state, columns, all_rows, width)
     ui.column(padding: (margin, 0), () => {
       ui.separator()
-      footer(edit state, columns - 2 * margin)
+      footer(edit state, width, has_help)
     })
   })
+}
+
+// The key help gives way to the plan's marked row.
+fn has_room_for_help(state: App, columns: Size, rows: Size, footer_width: Int) -> Bool {
+  if not state.is_plan_shown { return true }
+
+  paragraphs: List<List<Run>> = [[status(state)], key_help(moving_keys), key_help(layout_keys)]
+  footer_rows = 1 + paragraphs.sum(runs => tui.wrap(runs, max(1, footer_width)).size)
+  plan_view.draw(state.layout, state.sheet().gathering, columns, rows - footer_rows) is not none
 }
 
 // A sheet is drawn whole and with its turn, or not at all, since a cropped one could mislead. The
@@ -68,9 +92,21 @@ fn sheet_and_steps(state: App, columns: Size, rows: Size, margin: Size) {
   ui.text("Make the window larger to see this sheet.", style: warning_style, align: :center)
 }
 
+fn plan_rows(state: App, columns: Size, rows: Size) {
+  lines = plan_view.draw(state.layout, state.sheet().gathering, columns, rows) else return ui.text(
+    "Make the window larger to see the plan.",
+    style: warning_style,
+    align: :center,
+  )
+
+  ui.canvas((edit frame) => {
+    for row, line in lines { frame.put_row(0, row, line) }
+  })
+}
+
 // Where it's wide enough this keeps to three rows, so that the drawing doesn't jump when a question
 // opens. Otherwise it takes more, since a cropped number could mislead.
-fn footer(edit state: App, width: Int) {
+fn footer(edit state: App, width: Int, has_help: Bool) {
   if edit state.prompt is some(prompt) {
     is_submitted = question_rows(edit prompt, width)
     if is_submitted { state.submit_answer() }
@@ -78,20 +114,27 @@ fn footer(edit state: App, width: Int) {
     return
   }
 
-  status_line(state)
-  key_help(moving_keys)
-  key_help(layout_keys)
+  message = status(state)
+  if message.text.is_empty() { ui.label("") } else { ui.styled_text([message]) }
+  if has_help {
+    ui.styled_text(key_help(moving_keys))
+    ui.styled_text(key_help(layout_keys))
+  }
+
   handle_keys(edit state)
 }
 
-fn status_line(state: App) {
+fn status(state: App) -> Run {
   match state.save_outcome {
-    some(:saved(name)) => ui.text("Saved in this folder as {name}", style: message_style)
-    some(:failed(reason)) => ui.text("Not saved: {reason}", style: error_style)
-    none if state.is_page_marked => {
-      ui.text(captions.page_answer(state.layout, state.page), style: message_style)
+    some(:saved(name)) => Run { text: "Saved in this folder as {name}", style: message_style }
+    some(:failed(reason)) => Run { text: "Not saved: {reason}", style: error_style }
+    none if state.is_plan_shown => Run {
+      text: "o or Esc goes back to sheet {state.sheet().index + 1}.",
     }
-    none => ui.label("")
+    none if state.is_page_marked => {
+      Run { text: captions.page_answer(state.layout, state.page), style: message_style }
+    }
+    none => Run { text: "" }
   }
 }
 
@@ -119,7 +162,7 @@ fn question_rows(edit prompt: Prompt, width: Int) -> Bool {
     ui.text(prompt.complaint, style: error_style)
   }
 
-  key_help([("Enter", "accept"), ("Esc", "cancel")])
+  ui.styled_text(key_help([("Enter", "accept"), ("Esc", "cancel")]))
   is_submitted
 }
 
@@ -134,11 +177,11 @@ fn thin_end_hint(layout: Book) -> List<Run> {
   ]
 }
 
-fn key_help(keys: [(Str, Str)]) {
-  ui.styled_text(keys.flat_map(((key, action)) => [
+fn key_help(keys: [(Str, Str)]) -> List<Run> {
+  keys.flat_map(((key, action)) => [
     Run { text: key, style: Style { bold: true } },
     Run { text: " {action}   ", style: Style { dim: true } },
-  ]))
+  ])
 }
 
 fn handle_keys(edit state: App) {
@@ -155,6 +198,8 @@ fn handle_keys(edit state: App) {
   if ui.is_pressed(:end) { state.show_sheet(state.layout.sheet_count() - 1) }
   if ui.is_pressed(:char('g')) { state.ask(:page_to_find) }
   if ui.is_pressed(:char('b')) { state.find_first_blank() }
+  if ui.is_pressed(:char('o')) { state.is_plan_shown = not state.is_plan_shown }
+  if ui.is_pressed(:escape) { state.is_plan_shown = false }
 
   if ui.is_pressed(:char('p')) { state.ask(:page_count) }
   if ui.is_pressed(:char('n')) { state.ask(:nesting) }

@@ -3,7 +3,7 @@ import ./bench
 import ./binder
 import ./book { Makeup }
 import ./nesting
-import ./reading { Screen }
+import ./reading { PlanRow, Screen, ShownPlan }
 import ./scheme { Scheme }
 import ./wanted
 
@@ -126,7 +126,7 @@ test "any sheet of any book is shown with its own pages and steps" (
 
 test "a standard terminal shows a whole sheet, its steps and the keys" {
   screen = screen_after("", Book { ..octavos, pages: 9999, folding: each(Scheme.all) })
-  expect ["FRONT", "BACK", "turn over", "spine", "Nest", "Blanks", "quit"].all(
+  expect ["FRONT", "BACK", "turn over", "spine", "Nest", "Blanks", "quit", "e even", "o plan"].all(
     word => screen.contains(word)
   )
   expect not screen.contains("…")
@@ -376,6 +376,8 @@ type Action =
   | next_folding
   | toggle_thin
   | toggle_even
+  | toggle_plan
+  | escape
 
 type Actions = List<Action> where it.size <= 30
 
@@ -398,11 +400,13 @@ fn Action.keys(self) -> Text {
     :next_folding => "f"
     :toggle_thin => "t"
     :toggle_even => "e"
+    :toggle_plan => "o"
+    :escape => "\x1b"
   }
 }
 
 // What README.md and NOTES.md say that the keys do, over a plain list of each sheet's pages.
-data Model { layout: Book, page: Int = 1, is_asked_for: Bool = false }
+data Model { layout: Book, page: Int = 1, is_asked_for: Bool = false, is_in_plan: Bool = false }
 
 // Hands out each gathering's pages from both of its ends, starting with the outermost sheet.
 fn Model.sheets(self) -> List<List<Int>> {
@@ -432,6 +436,7 @@ fn Model.go_to(edit self, page: Int) {
   if page > @last_page() { return }
   @page = page
   @is_asked_for = true
+  @is_in_plan = false
 }
 
 fn Model.step_sizes(edit self, extra: Int) {
@@ -460,6 +465,8 @@ fn Model.act(edit self, action: Action) {
     :next_folding => @layout.folding = Scheme.all[(Int(@layout.folding) + 1) % 3]
     :toggle_thin => @layout.makeup = if @layout.makeup is :thin { :full } else { :thin }
     :toggle_even => @layout.makeup = if @layout.makeup is :even { :full } else { :even }
+    :toggle_plan => @is_in_plan = not @is_in_plan
+    :escape => @is_in_plan = false
   }
 
   if @page > @last_page() {
@@ -476,6 +483,11 @@ fn check_actions(actions: [Action]) {
     session.send_keys(action.keys(), uses_alt: false)
     frame = render(edit session, edit state)
     expect (state.layout, state.page) == (model.layout, model.page)
+
+    if model.is_in_plan {
+      check_plan(model.layout, model.sheet(), plan_in(frame))
+      continue
+    }
 
     screen = reading.read_screen(frame.text())
     binder.check_sheet(model.layout, model.sheet(), screen.sheet)
@@ -506,9 +518,20 @@ test "every key does what the model says, from a blank in a thin or an evened bo
     :next_folding,
     :toggle_thin,
     :toggle_even,
+    :toggle_plan,
+    :escape,
+    :first_blank,
   )
 
-  check_actions([each(:toggle_thin, :toggle_even), :first_blank, action, :first_sheet, action])
+  view: Action = each(:escape, :toggle_plan)
+  check_actions([
+    each(:toggle_thin, :toggle_even),
+    :first_blank,
+    view,
+    action,
+    :first_sheet,
+    action,
+  ])
 }
 
 test "a save's outcome is shown until the next key" {
@@ -554,4 +577,97 @@ test "a standard terminal has room for everything about any page of a long book"
   makeup = each("", "t", "e", "n{list_of(50)}\r")
   screen = screen_after("{makeup}{each("b", "g9000\r", "g5\r", end)}", layout)
   expect screen.contains("Nest") and screen.contains("Blanks") and not screen.contains("…")
+}
+
+fn plan_in(frame: tui.Frame) -> ShownPlan {
+  reading.read_plan(frame.text()) else panic("there's no plan in\n{frame.text()}")
+}
+
+fn plan_after(keys: Str, layout: Book, size: (Int, Int) = (80, 24)) -> ShownPlan {
+  plan_in(frame_after(keys, layout, size))
+}
+
+// The rows have to be true and have no gaps, and the rest of the book has to be accounted for.
+fn check_plan(layout: Book, sheet_in_view: Int, shown: ShownPlan) {
+  whole = layout.folding.pages_per_sheet
+  for at, row in shown.rows {
+    gathering = wanted.gathering_with(layout, row.sheets.0 - 1)
+    (before, through) = (gathering.sheets_before, gathering.sheets_before + gathering.size)
+    expect row == PlanRow {
+      number: gathering.number,
+      size: gathering.size,
+      sheets: (before + 1, through),
+      pages: (before * whole + 1, through * whole),
+      middle: ((before + through) * whole / 2, (before + through) * whole / 2 + 1),
+      blanks: max(through * whole - layout.pages, 0),
+    }
+
+    expect row.number == shown.above + at + 1
+  }
+
+  expect shown.marked.sheets.0 <= sheet_in_view + 1 <= shown.marked.sheets.1
+
+  last = wanted.gathering_with(layout, (layout.pages - 1) / whole)
+  sheets = last.sheets_before + last.size
+  blanks = sheets * whole - layout.pages
+  expect shown.above + shown.rows.size + shown.below == last.number
+  expect reading.numbers_in(shown.totals)
+    == [last.number, sheets, blanks].filter(number => number > 0)
+}
+
+test "the plan on the screen is the plan of the sheets on the screen, once they're bound" {
+  layout = Book { pages: 75, folding: each(Scheme.all), sizes: [1, 3, 2], makeup: each(Makeup.all) }
+  bound = binder.plan_of(flip_through(layout, (80, 24)).map(screen => screen.sheet))
+  shown = plan_after("o", layout, each((80, 24), (36, 50)))
+  expect shown.rows == bound and shown.totals == binder.totals_of(bound)
+}
+
+test "the plan of any book is true, and marks the gathering in view" (layout: Book, choice: Size) {
+  index = choice % layout.sheet_count()
+  keys = "g{layout.sheet(index).book_page(1)}\ro"
+  for size in [(80, 24), (200, 60)] { check_plan(layout, index, plan_after(keys, layout, size)) }
+}
+
+test "in a cramped window, a row of the plan is shown whole or not at all" {
+  set_time_limit(120s)
+  pages = each(9, 398, book.max_count - 1)
+  layout = Book { pages, folding: :folio, sizes: [1, 12, 4] }
+  index = each(0, layout.sheet_count() / 2, layout.sheet_count() - 1)
+  keys = "g{layout.sheet(index).book_page(1)}\ro{each("", "n")}"
+
+  var sizes = List<(Int, Int)>()
+  for columns in 0..=60 { sizes.push((columns, 30)) }
+  for rows in 0..=20 { sizes += [(30, rows), (80, rows), (170, rows)] }
+  for size in sizes {
+    if reading.read_plan(frame_after(keys, layout, size).text()) is some(shown) {
+      check_plan(layout, index, shown)
+    } else if pages < 1000 {
+      expect size.0 < 20 or size.1 < if size.0 >= 80 { 8 } else { 18 }
+    } else {
+      expect size.0 < 40 or size.1 < 13
+    }
+  }
+}
+
+test "the plan says that there are more rows only when there are" {
+  fitting = Book { pages: 17 * 4, folding: :folio, sizes: [1] }
+  all = plan_after("o", fitting)
+  expect (all.rows.size, all.below) == (17, 0)
+
+  most = plan_after("o", Book { ..fitting, pages: 18 * 4 })
+  expect (most.rows.size, most.below) == (16, 2)
+}
+
+test "a cramped plan drops the key help to keep its marked row, and failing that asks for room" {
+  expect plan_after("o{end}", octavos, (40, 10)).marked.number == 3
+  expect frame_after("o", size: (40, 8)).text().contains("Make the window larger")
+  expect ["o plan", "q quit"].all(help => screen_after("o").contains(help))
+}
+
+test "the plan stays open until a jump is made, and Esc closes a question first" {
+  expect state_after("o{each("g\x1b", "g\r", "g999\r\x1b", "n5\x1b", "p64\rb")}").is_plan_shown
+  expect screen_after("o{each("o", "\x1b", "p\x1b\x1b")}") == screen_after("")
+  jump = each("g42\r", "b")
+  expect screen_after("o{jump}") == screen_after(jump)
+  expect screen_after("o{right}").contains("o or Esc goes back to sheet 2.")
 }
