@@ -99,11 +99,13 @@ test "s saves the layout that's on the screen" {
 }
 
 // Returns what a terminal would have shown just before the program gave it back.
-fn last_screen() -> reading.Screen {
+fn last_frame() -> Text {
   var pane = tui.Pane.new(tui.Dimension(Terminal.columns), tui.Dimension(Terminal.rows), 0)
   _ = pane.push(Stdout.out.cut_bytes("\x1b[?1049l").0)
-  reading.read_screen(pane.frame(0).text())
+  pane.frame(0).text()
 }
+
+fn last_screen() -> reading.Screen { reading.read_screen(last_frame()) }
 
 test "the file binds into the book that the keys chose, and has the sheet that the terminal shows" {
   run_as_written()
@@ -119,6 +121,20 @@ test "the file binds into the book that the keys chose, and has the sheet that t
   (screen, saved) = (last_screen(), reading.read_saved(text))
   expect screen.title == saved.title and screen.sheet == saved.sheets[4]
   expect screen.footer.starts_with("Saved in this folder as 35pp-quarto-nest3-thin.txt ")
+}
+
+test "s works from the plan, and saves the rows that it shows and then the sheets" {
+  run_as_written()
+  Env.arguments = ["68", "--folding", "folio", "--nest", "4"]
+  Stdin.after(1s, "eos")
+  Stdin.after(2s, "q")
+  expect main() == 0
+
+  text = io.read_text("68pp-folio-nest4-even.txt")
+  binder.check_saved_text(Book { pages: 68, folding: :folio, sizes: [4], makeup: :even }, text)
+  saved = reading.read_saved(text)
+  expect saved.plan.size == 5 and saved.sheets.size == 17
+  expect reading.read_plan(last_frame())?.rows == saved.plan
 }
 
 test "a key that comes right behind s doesn't change what's saved" {

@@ -671,3 +671,89 @@ test "the plan stays open until a jump is made, and Esc closes a question first"
   expect screen_after("o{jump}") == screen_after(jump)
   expect screen_after("o{right}").contains("o or Esc goes back to sheet 2.")
 }
+
+fn ShownPlan.sizes(self) -> List<Int> { @rows.map(row => row.size) }
+
+fn pages_on(side: reading.SideDrawing) -> List<Int> {
+  side.rows.flat_map(row => row.map(page => page.number))
+}
+
+const sixty_eight_folio = Book { pages: 68, folding: :folio, sizes: [4] }
+
+test "68 pages in folio even out with no blanks and no lone sheet" {
+  shown = plan_after("eo", sixty_eight_folio)
+  expect shown.totals == "Plan: 5 gatherings · 17 sheets · no blanks" and shown.marked.number == 1
+  expect shown.rows == [
+    PlanRow { number: 1, size: 4, sheets: (1, 4), pages: (1, 16), middle: (8, 9) },
+    PlanRow { number: 2, size: 4, sheets: (5, 8), pages: (17, 32), middle: (24, 25) },
+    PlanRow { number: 3, size: 3, sheets: (9, 11), pages: (33, 44), middle: (38, 39) },
+    PlanRow { number: 4, size: 3, sheets: (12, 14), pages: (45, 56), middle: (50, 51) },
+    PlanRow { number: 5, size: 3, sheets: (15, 17), pages: (57, 68), middle: (62, 63) },
+  ]
+
+  sheet = read_after("eo{down}{down}o", sixty_eight_folio).sheet
+  expect sheet.title.starts_with("Sheet 9 of 17")
+  expect pages_on(sheet.front) == [44, 33] and pages_on(sheet.back) == [34, 43]
+}
+
+test "evening out stays on when the page count changes, until t replaces it" {
+  keys = "eo{down}{down}op70\r"
+  expect plan_after("{keys}o", sixty_eight_folio).sizes() == [4, 4, 4, 3, 3]
+  expect read_after(keys, sixty_eight_folio).blanks_line
+    == "Blanks 2 at the end: pages 71–72, sheet 16."
+  expect plan_after("{keys}to", sixty_eight_folio).sizes() == [4, 4, 4, 4, 2]
+
+  full = plan_after("{keys}tto", sixty_eight_folio)
+  expect full.sizes() == [4, 4, 4, 4, 4] and full.totals.ends_with(" 10 blanks")
+}
+
+const mixed_quartos = Book { pages: 100, folding: :quarto, sizes: [2, 3, 4] }
+
+test "a page can be found from the plan of a mixed book" {
+  shown = plan_after("o", mixed_quartos)
+  expect shown.sizes() == [2, 3, 4, 4]
+  expect shown.rows.map(row => row.pages) == [(1, 16), (17, 40), (41, 72), (73, 104)]
+
+  screen = read_after("og45\r", mixed_quartos)
+  expect screen.sheet.title.starts_with("Sheet 7 of 13")
+  expect screen.blanks_line == "Blanks 4 at the end: pages 101–104, sheet 10."
+  expect screen.footer.starts_with("Page 45 is on the FRONT, backed by 46. Both are upright.")
+}
+
+test "+ keeps the page in view, and the binder's own sizes return after evening out" {
+  screen = read_after("og45\r+", mixed_quartos)
+  expect screen.sheet.title.starts_with("Sheet 6 of") and screen.footer.starts_with("Page 45 ")
+  for keys in ["", "ee"] {
+    own = plan_after("og45\r+{keys}o", mixed_quartos)
+    expect own.sizes() == [3, 4, 5, 5] and own.totals.ends_with(" 36 blanks")
+  }
+
+  even = plan_after("og45\r+eo", mixed_quartos)
+  expect even.sizes() == [4, 3, 3, 3] and even.totals.ends_with(" 4 blanks")
+}
+
+test "sizes that a short book doesn't reach are kept until it grows" {
+  (keys, sizes, blanks): (Str, List<Int>, Str) = each(
+    ("", [3, 4], " 8 blanks"),
+    ("p60\r", [3, 4, 5, 6], " 12 blanks"),
+    ("p60\rt", [3, 4, 5, 3], " no blanks"),
+  )
+
+  shown = plan_after("on3, 4, 5, 6\r{keys}", Book { pages: 20, folding: :folio, sizes: [1] })
+  expect shown.sizes() == sizes and shown.totals.ends_with(blanks)
+}
+
+test "End brings the last row of a long plan into view" {
+  layout = Book { pages: 400, folding: :folio, sizes: [4] }
+  expect plan_after("o", layout).below > 0
+  expect plan_after("o{end}", layout).marked
+    == PlanRow { number: 25, size: 4, sheets: (97, 100), pages: (385, 400), middle: (392, 393) }
+}
+
+test "the plan of the longest book opens at its end" {
+  layout = Book { pages: book.max_count, folding: :folio, sizes: [3], makeup: :even }
+  shown = plan_after("o{end}", layout, (200, 60))
+  expect shown.marked.number == 833_333_333_333_334 and shown.below == 0
+  expect shown.marked.pages == (9_999_999_999_999_993, 10_000_000_000_000_000)
+  expect shown.sizes().last_items(3) == [3, 2, 2]
+}

@@ -71,6 +71,21 @@ with Session("200000", "--nest", "5") as session:
     assert session.exit_code("q") == 0
 check_saved("200000pp-octavo-nest5.txt", 200000)
 
+# The same with the longest list of sizes, evened out, and saved from its plan.
+with Session("200000", "--nest", ",".join(map(str, range(50, 0, -1)))) as session:
+    session.press("", until="Sheet 1 of 12500")
+    session.press("eo", until="Plan: 11275 gatherings")
+    session.press("s", until="Saved in this folder")
+    assert session.exit_code("q") == 0
+check_saved("200000pp-octavo-mixed-even.txt", 200000)
+
+# The longest plan opens at once, at either end.
+with Session(str(10**16), "--folding", "folio", "--nest", "3", "--even") as session:
+    session.press("", until="Sheet 1 of 2500000000000000")
+    session.press("o", until="More rows")
+    session.press("\x1b[F", until="Gathering 833333333333334: 2 sheets")
+    assert session.exit_code("q") == 0
+
 # The longest book of all can't be saved in a lifetime, so a key or a signal has to stop it.
 with Session(str(10**16), "--folding", "folio") as session:
     session.press("", until="Sheet 1 of 2500000000000000")
