@@ -47,7 +47,9 @@ pub fn App.show_sheet(edit self, index: Int) {
   claim if index < 0 { @sheet().index == 0 }
   claim if index >= @layout.sheet_count() { @sheet().index == @layout.sheet_count() - 1 }
 
-  @page = @layout.sheet(index.clamp(0, @layout.sheet_count() - 1)).book_page(1)
+  sheet = @layout.sheet(index.clamp(0, @layout.sheet_count() - 1))
+  proof book.first_page_finds_its_sheet(@layout, sheet.index)
+  @page = sheet.book_page(1)
   @is_page_marked = false
 }
 
@@ -162,6 +164,9 @@ pub fn App.nest_more(edit self, extra: Int) {
 pub fn App.toggle_makeup(edit self, makeup: Makeup) {
   claim never panics
   claim keeps_place(old self, self)
+
+  // The binder's own sizes are kept, so they return when evening out is turned off.
+  claim @layout == Book { ..old @layout, makeup: @layout.makeup }
 
   @change_layout(Book { ..@layout, makeup: if @layout.makeup == makeup { :full } else { makeup } })
 }

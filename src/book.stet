@@ -83,12 +83,25 @@ fn Book.shares(self) -> Shares { Shares.of(@sheets_needed(), @gathering_count())
 
 pub fn Book.gathering_size(self, gathering: Int) -> Int {
   require 0 <= gathering < @gathering_count()
+  claim never panics
+  claim result >= 1
+
+  // It has the size that was asked for, unless it's a thin end or the book is evened out.
+  spec asked_for = nesting.size_of(@sizes, gathering)
+  claim match @makeup {
+    :full => result == asked_for
+    :thin => result == asked_for or (gathering == @gathering_count() - 1 and result < asked_for)
+    :even => true
+  }
 
   @sheets_before(gathering + 1) - @sheets_before(gathering)
 }
 
 pub fn Book.gathering(self, index: Int) -> Gathering {
   require 0 <= index < @gathering_count()
+  claim never panics
+  claim result.index == index and result.size == @gathering_size(index)
+  claim result.first_sheet == @sheets_before(index)
 
   first_sheet = @sheets_before(index)
   size = @gathering_size(index)
@@ -108,17 +121,39 @@ pub fn Book.gathering(self, index: Int) -> Gathering {
 
 // Returns the sizes of the thinnest gathering and the thickest.
 pub fn Book.size_range(self) -> (Int, Int) {
+  claim never panics
+  claim every gathering in 0..@gathering_count() {
+    result.0 <= @gathering_size(gathering) <= result.1
+  }
+
   count = @gathering_count()
   var thinnest = @gathering_size(count - 1), thickest = thinnest
 
   // Any gathering between these and the last repeats one of their sizes.
   for gathering in 0..min(count, @sizes.size) {
+    invariant thinnest <= @gathering_size(count - 1) <= thickest
+    invariant every done in 0..gathering { thinnest <= @gathering_size(done) <= thickest }
+
     size = @gathering_size(gathering)
     thinnest = min(thinnest, size)
     thickest = max(thickest, size)
   }
 
+  prove every gathering in 0..count { thinnest <= @gathering_size(gathering) <= thickest } by {
+    unlisted_size_is_no_extreme(self, gathering)
+  }
+
   (thinnest, thickest)
+}
+
+proof fn unlisted_size_is_no_extreme(book: Book, gathering: Int) {
+  require 0 <= gathering < book.gathering_count()
+
+  spec size = book.gathering_size(gathering)
+  spec last = book.gathering_count() - 1
+  claim if book.sizes.size <= gathering < last {
+    size == book.gathering_size(book.sizes.size - 1) or size == book.gathering_size(last)
+  }
 }
 
 // Blanks follow the last of the binder's pages, and are numbered on from it.
@@ -242,6 +277,17 @@ pub proof fn no_page_is_printed_twice(book: Book, a: Place, b: Place) {
   claim book.page_at(a) != book.page_at(b)
 }
 
+pub proof fn first_page_finds_its_sheet(book: Book, index: Int) {
+  require 0 <= index < book.sheet_count()
+
+  spec page = book.sheet(index).book_page(1)
+  claim 1 <= page <= book.last_page() and book.locate(page).sheet == index
+
+  spec place = Place { sheet: index, panel: book.folding.panel_of(1) }
+  prove book.page_at(place) == page
+  if book.locate(page) != place { no_page_is_printed_twice(book, book.locate(page), place) }
+}
+
 // A sheet goes exactly where the one before it leaves off: into the middle of that sheet, or if it
 // begins a gathering, after the last page of the gathering before. So the reader meets no gap.
 pub proof fn each_sheet_follows_on(book: Book, index: Int) {
@@ -256,6 +302,75 @@ pub proof fn each_sheet_follows_on(book: Book, index: Int) {
   } else {
     before.book_page(whole / 2 + 1) == before.book_page(whole / 2) + 1
       and sheet.book_page(1) == book.sheet(before.first_in_gathering()).book_page(whole) + 1
+  }
+
+  plan_has_the_right_sheets(book, sheet.gathering, index - 1)
+  plan_has_the_right_sheets(book, before.gathering, index)
+  plan_has_the_right_sheets(book, before.gathering, before.first_in_gathering())
+  prove if sheet.outer_sheets > 0 {
+    before.outer_sheets == sheet.outer_sheets - 1 and before.inner_sheets == sheet.inner_sheets + 1
+  }
+
+  prove if sheet.outer_sheets == 0 { before.inner_sheets == 0 }
+  spec outermost = book.sheet(before.first_in_gathering())
+  prove outermost.outer_sheets == 0 and outermost.gathering_size() == before.gathering_size()
+}
+
+// Whichever way the book was made up before, evening it out costs no paper and loses no gathering.
+pub proof fn evening_out_adds_no_sheet(book: Book) {
+  spec evened = Book { ..book, makeup: :even }
+  claim evened.sheet_count() <= book.sheet_count()
+  claim evened.gathering_count() == book.gathering_count()
+}
+
+pub proof fn evened_sizes_are_within_one(book: Book, earlier: Int, later: Int) {
+  require book.makeup is :even, 0 <= earlier <= later < book.gathering_count()
+  claim 0 <= book.gathering_size(earlier) - book.gathering_size(later) <= 1
+}
+
+// A row of the plan names exactly the sheets that are nested in its gathering.
+pub proof fn plan_has_the_right_sheets(book: Book, gathering: Int, index: Int) {
+  require 0 <= gathering < book.gathering_count(), 0 <= index < book.sheet_count()
+
+  spec row = book.gathering(gathering)
+  spec sheet = book.sheet(index)
+  claim 0 <= row.first_sheet < row.first_sheet + row.size <= book.sheet_count()
+  claim (sheet.gathering == gathering) == (row.first_sheet <= index < row.first_sheet + row.size)
+  claim if sheet.gathering == gathering {
+    sheet.outer_sheets == index - row.first_sheet
+      and sheet.outer_sheets + 1 + sheet.inner_sheets == row.size
+  }
+}
+
+// A row's pages are exactly those that are printed on its sheets.
+pub proof fn plan_has_the_right_pages(book: Book, gathering: Int, place: Place) {
+  require 0 <= gathering < book.gathering_count(), book.has(place)
+
+  spec row = book.gathering(gathering)
+  claim 1 <= row.first_page < row.last_page <= book.last_page()
+  claim (book.sheet(place.sheet).gathering == gathering)
+    == (row.first_page <= book.page_at(place) <= row.last_page)
+}
+
+// A row's middle is the two panels that the last fold of its innermost sheet lays face to face.
+pub proof fn plan_has_the_right_middle(book: Book, gathering: Int, upper: Panel, lower: Panel) {
+  require 0 <= gathering < book.gathering_count(), book.folding.has(upper), book.folding.has(lower)
+  require paper.lands_on(book.folding, book.folding.fold_count, upper, lower)
+
+  spec row = book.gathering(gathering)
+  spec innermost = book.sheet(row.first_sheet + row.size - 1)
+  claim row.middle.0 == paper.place_in_bound_book(innermost, lower)
+  claim row.middle.1 == paper.place_in_bound_book(innermost, upper)
+}
+
+// A row counts exactly those of its pages that are blank, which are its last ones.
+pub proof fn plan_has_the_right_blanks(book: Book, gathering: Int, page: Int) {
+  require 0 <= gathering < book.gathering_count()
+
+  spec row = book.gathering(gathering)
+  claim row.blanks == if gathering == book.gathering_count() - 1 { book.blank_count() } else { 0 }
+  claim if row.first_page <= page <= row.last_page {
+    book.is_blank(page) == (page > row.last_page - row.blanks)
   }
 }
 

@@ -11,7 +11,26 @@ pub spec fn size_of(sizes: Sizes, gathering: Int) -> Int {
 
 // The sheets in the first `count` gatherings, added up one gathering at a time.
 pub spec fn total(sizes: Sizes, count: Int) -> Int {
+  claim result >= count and result >= 0
+
   if count <= 0 { 0 } else { total(sizes, count - 1) + size_of(sizes, count - 1) }
+}
+
+// Every gathering has a sheet, so no two of them start in the same place.
+pub proof fn total_grows(sizes: Sizes, fewer: Int, more: Int) {
+  about total(sizes, fewer), total(sizes, more)
+  claim if 0 <= fewer <= more { total(sizes, more) - total(sizes, fewer) >= more - fewer }
+}
+
+proof fn listed_total(sizes: Sizes, count: Int) {
+  require 0 <= count <= sizes.size
+  claim total(sizes, count) == sizes[..count].sum()
+}
+
+proof fn last_size_repeats(sizes: Sizes, repeats: Int) {
+  require repeats >= 0
+  claim total(sizes, sizes.size + repeats)
+    == total(sizes, sizes.size) + repeats * sizes[sizes.size - 1]
 }
 
 pub fn sheets_before(sizes: Sizes, gathering: Int) -> Int {
@@ -19,6 +38,8 @@ pub fn sheets_before(sizes: Sizes, gathering: Int) -> Int {
   claim result == total(sizes, gathering)
 
   listed = min(gathering, sizes.size)
+  proof listed_total(sizes, listed)
+  proof last_size_repeats(sizes, gathering - listed)
   sizes[..listed].sum() + (gathering - listed) * sizes[sizes.size - 1]
 }
 
@@ -30,11 +51,16 @@ pub fn gathering_of(sizes: Sizes, sheet: Int) -> Int {
 
   var rest = sheet
   for gathering, size in sizes {
+    invariant rest >= 0 and rest == sheet - total(sizes, gathering)
+
     if rest < size { return gathering }
     rest -= size
   }
 
-  sizes.size + rest / sizes[sizes.size - 1]
+  repeats = rest / sizes[sizes.size - 1]
+  proof last_size_repeats(sizes, repeats)
+  proof last_size_repeats(sizes, repeats + 1)
+  sizes.size + repeats
 }
 
 // Returns the size that they all have, or none if they're mixed.

@@ -5,6 +5,8 @@ pub data Shares { size: Int, thick_count: Int }
 
 pub fn Shares.of(sheets: Int, gatherings: Int) -> Shares {
   require 1 <= gatherings <= sheets
+  claim result.size >= 1 and 0 <= result.thick_count < gatherings
+  claim gatherings * result.size + result.thick_count == sheets
 
   Shares { size: sheets / gatherings, thick_count: sheets % gatherings }
 }
