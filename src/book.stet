@@ -132,7 +132,6 @@ pub fn Book.size_range(self) -> (Int, Int) {
   // Any gathering between these and the last repeats one of their sizes.
   for gathering in 0..min(count, @sizes.size) {
     invariant thinnest <= @gathering_size(count - 1) <= thickest
-    invariant every done in 0..gathering { thinnest <= @gathering_size(done) <= thickest }
 
     size = @gathering_size(gathering)
     thinnest = min(thinnest, size)
@@ -307,9 +306,6 @@ pub proof fn each_sheet_follows_on(book: Book, index: Int) {
   plan_has_the_right_sheets(book, sheet.gathering, index - 1)
   plan_has_the_right_sheets(book, before.gathering, index)
   plan_has_the_right_sheets(book, before.gathering, before.first_in_gathering())
-  prove if sheet.outer_sheets > 0 {
-    before.outer_sheets == sheet.outer_sheets - 1 and before.inner_sheets == sheet.inner_sheets + 1
-  }
 
   prove if sheet.outer_sheets == 0 { before.inner_sheets == 0 }
   spec outermost = book.sheet(before.first_in_gathering())

@@ -59,7 +59,6 @@ pub fn gathering_of(sizes: Sizes, sheet: Int) -> Int {
 
   repeats = rest / sizes[sizes.size - 1]
   proof last_size_repeats(sizes, repeats)
-  proof last_size_repeats(sizes, repeats + 1)
   sizes.size + repeats
 }
 
