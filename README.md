@@ -18,13 +18,25 @@ Each arrow points to the head of its page. Dashed lines are folds, numbered in o
 turns over sideways, like a page of a book, and ● is the same corner of the paper on both sides. Below
 the drawing are the steps to turn, fold and nest that sheet.
 
+The plan shows the whole book, with ▶ at the gathering in view. This is 68 pages in folio, nested by 4
+and evened out. The middle is the two pages that face each other where the gathering is sewn.
+
+        Plan: 5 gatherings · 17 sheets · no blanks
+      Gathering  Size  Sheets  Pages  Middle  Blanks
+    ▶ 1          4     1–4     1–16   8, 9
+      2          4     5–8     17–32  24, 25
+      3          3     9–11    33–44  38, 39
+      4          3     12–14   45–56  50, 51
+      5          3     15–17   57–68  62, 63
+
 ## Running it
 
 It needs a UTF-8 terminal, best at 80 by 24 or larger.
 
     stet build
     tmp/main                                # asks for the page count
-    tmp/main 70 --folding quarto --nest 2   # add --thin for a thin last gathering
+    tmp/main 70 --folding quarto --nest 2   # add --thin for a thin last gathering, or --even
+    tmp/main 100 --nest 2,3,4               # a size for each gathering, and the last repeats
 
 | Key | What it does |
 |-|-|
@@ -34,16 +46,22 @@ It needs a UTF-8 terminal, best at 80 by 24 or larger.
 | b | Go to the first blank |
 | p | Type the page count |
 | f | Change between folio, quarto and octavo |
-| n, + - | Type or step the number of sheets in a gathering |
+| n | Type the number of sheets in a gathering, or up to 50 sizes with commas between them |
+| + - | Step every size by one |
 | t | Leave the spare sheets out of the last gathering, or put them back |
-| s | Save every sheet as text in the working folder, as in `70pp-quarto-nest2.txt` |
+| e | Even out: share just the sheets that are needed among as many gatherings, or go back to your sizes. e and t turn each other off |
+| o | Show the plan in place of the sheet. o or Esc goes back, and so does a jump by g or b |
+| s | Save the plan and every sheet as text in the working folder, as in `70pp-quarto-nest2.txt` or `100pp-quarto-mixed-even.txt` |
 | q | Quit |
+
+A save never replaces a file, with one limit. On a disk with neither hard links nor exclusive renames
+it goes ahead, and a file that arrives under the same name at that very moment could be replaced.
 
 ## What's proved
 
-These hold for every page count, folding and nesting. Those about paper are proved against
-src/paper.stet, a model of a sheet being turned, folded and nested. It takes each scheme's size and
-folds from the program, and knows nothing of where the pages go.
+These hold for every page count, folding and list of sizes, whether full, thin or evened out. Those
+about paper are proved against src/paper.stet, a model of a sheet being turned, folded and nested. It
+takes each scheme's size and folds from the program, and knows nothing of where the pages go.
 
 - The page worked out for each panel is the one that a reader reaches there once the book is folded
   and nested, and its head ends up at the top. Each sheet carries on exactly where the one before it
@@ -52,34 +70,44 @@ folds from the program, and knows nothing of where the pages go.
   is directly behind it, facing the same way.
 - Each crease has the number of the fold that bends it, and the two panels chosen as a fold's check do
   meet at that fold.
-- There's room for every page, with the fewest blanks that fill the last gathering, or with a thin
-  one, the last sheet. Only the pages after yours count as blank, and the sheets found to have blanks
-  are exactly those that do.
+- Gatherings take your sizes in order, with the last repeated, and there are no more of them than the
+  pages need. Only a thin last gathering or evening out changes a size.
+- Evening out keeps the number of gatherings and never adds a sheet. No two gatherings are then more
+  than one sheet apart, and the thicker ones come first. Turning it on or off keeps your own sizes.
+- There's room for every page, with the fewest blanks that fill the last gathering, or in a thin or
+  evened book, the last sheet. Only the pages after yours count as blank, and the sheets found to have
+  blanks are exactly those that do.
+- The numbers worked out for a row of the plan are true of its gathering: its sheets, the pages on
+  them, the two that meet inside its innermost sheet, and its blanks. The rows picked for the screen
+  include the gathering in view.
 - Going to a page or to the first blank picks the sheet that it's on, and picks it and the page on
   its back to highlight. Flipping skips no sheet or gathering, and stops at the ends. A change of
   layout stays at the same page, if the book still has it.
 - The panel size that's chosen makes the drawing fit its room, and none is chosen only if even the
   smallest is too large.
-- Counting sheets and blanks, looking up a page of the book, moving around and changing the layout
-  never panic.
+- Counting sheets and blanks, working out a row of the plan, looking up a page of the book, moving
+  around and changing the layout never panic.
 - Only a save touches files. It writes and renames only by calls that refuse a name that's taken, and
   it moves or removes nothing but the draft that it has just made.
 
 The proofs stop at those answers, and say nothing of how they're drawn or worded. They don't rule out
 a panic in the drawing, the wording or the saving. That a taken name is refused is the promise of
-Stet's library. It has one exception: on a disk with neither hard links nor exclusive renames, a file
-that arrives under the same name at the very moment of a save could be replaced.
+Stet's library, with the one limit that's given above.
 
 ## What's only tested
 
-The drawing, the words, which key does what, and what a saved file holds.
+The drawing, the words, reading a list of sizes, which key does what, and a saved file's name and text.
 
 - A simulated binder reads the drawings, and turns, folds, nests and stacks paper by the exact words,
   and then reads the book. That's done from the saved text, and from the screen in four sizes of
   window, and the two have to show the same sheets. The crease numbers, the titles and the line about
   blanks have to match the paper. Of a book that's too long to bind, single sheets are folded.
+- The plan, saved and on the screen, has to match the gatherings that the binder made. For longer
+  books it's compared with a model. In cramped windows a row is shown whole or not at all, one is
+  marked, and any that are left out are counted.
 - In windows of many other sizes, a sheet is shown whole, with its turn and the same pages, or not at
-  all. With 24 rows and at least 24 columns, a question and the number being typed are shown whole.
+  all. With 24 rows and at least 24 columns, a question and the number being typed are shown whole,
+  and so is the end of a long list.
 - What's said and highlighted about a page agrees with the drawing, for every page of some short books
   and for some pages of the longest.
 - The keys do what a plain model says, in generated sequences.
@@ -91,5 +119,6 @@ Nothing has been tried on real paper.
 
 ## What's checked at run time
 
-A sheet, page or panel that's asked for has to be in the book, and a panel's words have to fit it.
-Where that isn't proved it's checked on every call, so a slip would panic and not draw a wrong page.
+A gathering, sheet, page or panel that's asked for has to be in the book, and a panel's words have to
+fit it. Where that isn't proved it's checked on every call, so a slip would panic and not draw a wrong
+page.
