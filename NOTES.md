@@ -4,8 +4,8 @@
 None.
 
 ## Rules that must always hold
-1. Whatever the sizes, sheets that I fold and nest exactly as shown read 1, 2, 3… with every page
-   upright.
+1. Whatever the sizes and the turn, sheets that I fold and nest exactly as shown read 1, 2, 3… with
+   every page upright.
 2. Every page is printed once: none is missing and none is doubled.
 3. Whenever I can see a sheet, I can see which way it turns over, and turning it that way puts the
    right page behind every page.
@@ -15,13 +15,21 @@ None.
    of mine. README.md gives the one limit, on a disk that can't rename safely.
 7. The plan, shown or saved, is true of the gatherings that those sheets make.
 8. Evening out never adds a sheet, and leaves no two gatherings more than one sheet apart.
+9. The choice of turn never changes a FRONT, the plan, or which pages are on a sheet.
+10. With the sideways turn, every sheet is drawn and saved as it was before there was a tumble.
 
 ## Other rules that a user would notice
 - The book reads from left to right, with its spine on the left.
 - Each sheet is folded by itself, and then they're nested. Folding a pile at once gives another order.
+- Folding starts from the BACK as it's drawn. So a tumbled sheet is folded left over right and bottom
+  over top, and never has to be spun around first.
+- "Upright" and "upside down" say how a page is drawn. The two pages of a tumbled leaf face opposite
+  ways, so g and b give the way of each.
+- The turn stays as it is through every other change of layout.
 - The last gathering is full until the binder asks for a thin one or evens the book out.
 - Blanks all go after the last page. They're numbered on from it, so that the steps and g can name them.
-- The program starts with octavo, one sheet to a gathering. Esc at the opening question keeps 16 pages.
+- The program starts with octavo, one sheet to a gathering, turned sideways. Esc at the opening
+  question keeps 16 pages.
 - Page counts and sizes run from 1 to 10^16. The top is only there to keep the arithmetic in range.
 - Sizes that the book doesn't reach still count for + and -, and for `mixed` in a save's name.
 - While a book is evened out, n, + and - change the binder's own sizes, which set how many gatherings
@@ -35,6 +43,7 @@ None.
   gives way to the marked row. If that row still can't be shown whole, with a word about any others,
   the plan asks for a larger window.
 - In a narrow window, the answer to a question is typed on a row of its own.
+- A tumbled book's name has `-tumble` after any `-thin` or `-even`.
 - If a save's name is taken, the new file gets a number, as in `70pp-quarto-nest2.2.txt`.
 - A save that takes over a second can be stopped by any key. Keys pressed before that are ignored.
 - If the disk fails at the very end of a save, it says "Not saved", though the whole file may be there.
