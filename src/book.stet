@@ -228,7 +228,7 @@ pub fn Sheet.page_at(self, panel: Panel) -> Int {
   require @folding.has(panel)
   claim result == paper.place_in_bound_book(self, panel)
 
-  @book_page(@folding.page_at(panel))
+  @book_page(@folding.page_at(:sideways, panel))
 }
 
 pub fn Book.page_at(self, place: Place) -> Int {
@@ -257,7 +257,10 @@ pub fn Book.locate(self, page: Int) -> Place {
     (from_back / half, @folding.pages_per_sheet - from_back % half)
   }
 
-  Place { sheet: neighbor.first_in_gathering() + outer_sheets, panel: @folding.panel_of(own_page) }
+  Place {
+    sheet: neighbor.first_in_gathering() + outer_sheets,
+    panel: @folding.panel_of(:sideways, own_page),
+  }
 }
 
 pub fn Book.behind(self, place: Place) -> Place {
@@ -268,7 +271,7 @@ pub fn Book.behind(self, place: Place) -> Place {
   claim @has(result)
   claim @page_at(result) == @page_at(place) + if @page_at(place) % 2 == 1 { 1 } else { -1 }
 
-  Place { sheet: place.sheet, panel: @folding.behind(place.panel) }
+  Place { sheet: place.sheet, panel: @folding.behind(:sideways, place.panel) }
 }
 
 pub proof fn no_page_is_printed_twice(book: Book, a: Place, b: Place) {
@@ -282,7 +285,7 @@ pub proof fn first_page_finds_its_sheet(book: Book, index: Int) {
   spec page = book.sheet(index).book_page(1)
   claim 1 <= page <= book.last_page() and book.locate(page).sheet == index
 
-  spec place = Place { sheet: index, panel: book.folding.panel_of(1) }
+  spec place = Place { sheet: index, panel: book.folding.panel_of(:sideways, 1) }
   prove book.page_at(place) == page
   if book.locate(page) != place { no_page_is_printed_twice(book, book.locate(page), place) }
 }
@@ -351,7 +354,7 @@ pub proof fn plan_has_the_right_pages(book: Book, gathering: Int, place: Place) 
 // A row's middle is the two panels that the last fold of its innermost sheet lays face to face.
 pub proof fn plan_has_the_right_middle(book: Book, gathering: Int, upper: Panel, lower: Panel) {
   require 0 <= gathering < book.gathering_count(), book.folding.has(upper), book.folding.has(lower)
-  require paper.lands_on(book.folding, book.folding.fold_count, upper, lower)
+  require paper.lands_on(book.folding, :sideways, book.folding.fold_count, upper, lower)
 
   spec row = book.gathering(gathering)
   spec innermost = book.sheet(row.first_sheet + row.size - 1)

@@ -61,14 +61,16 @@ pub fn turn_step() -> List<Run> {
 
 table motion(fold: Fold) -> Str {
   :right_over_left => "right half over onto the left"
+  :left_over_right => "left half over onto the right"
   :top_down        => "top half down onto the bottom"
+  :bottom_up       => "bottom half over onto the top"
 }
 
 fn fold_step(sheet: Sheet, number: Int) -> Text {
   (moving, still) = sheet.folding.pages_meeting_at(number)
   check = "{sheet.book_page(moving)} lands on {sheet.book_page(still)}"
   ending = if number == sheet.folding.fold_count { ". It's the spine." } else { "." }
-  "{motion(sheet.folding.fold(number))}, so {check}{ending}"
+  "{motion(sheet.folding.fold(:sideways, number))}, so {check}{ending}"
 }
 
 fn nest_step(sheet: Sheet) -> Text {
@@ -98,7 +100,12 @@ pub fn blanks(layout: Book) -> List<Run> {
 // Says where a page is on its sheet, and what's on its back.
 pub fn page_answer(layout: Book, page: Int) -> Text {
   place = layout.locate(page)
-  facing = if layout.folding.head_at(place.panel) is :up { "upright" } else { "upside down" }
+  facing = if layout.folding.head_at(:sideways, place.panel) is :up {
+    "upright"
+  } else {
+    "upside down"
+  }
+
   other = page_name(layout, layout.page_at(layout.behind(place)))
   side = place.panel.side.name.upper_ascii()
   "Page {page_name(layout, page)} is on the {side}, backed by {other}. Both are {facing}."

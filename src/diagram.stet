@@ -146,7 +146,7 @@ fn Grid.draw_labels(self, edit frame: Frame) {
 
 // A panel is drawn from its head to its foot, so all of it but the lettering turns with the page.
 fn Grid.draw_panel(self, edit frame: Frame, panel: Panel, page: Int, is_blank: Bool, style: Style) {
-  head = @folding.head_at(panel)
+  head = @folding.head_at(:sideways, panel)
   middle = @size.height / 2
   for from_head in 0..@size.height {
     content: Text = match from_head - middle {

@@ -3,7 +3,7 @@
 // This knows a scheme's size and its folds, and nothing about where its pages go. Keep it that way,
 // or a slip in a layout could hide from the proofs.
 import ./book { Sheet }
-import ./scheme { Fold, Head, Panel, Scheme }
+import ./scheme { Fold, Head, Panel, Scheme, Turn }
 
 // Where one panel is, in a sheet that lies partly folded on the bench.
 pub spec data Spot {
@@ -19,17 +19,23 @@ pub spec data Spot {
   is_inverted: Bool,
 }
 
-// The sheet has been turned over sideways from its front, so the front is mirrored underneath.
-pub spec fn laid_back_up(folding: Scheme, panel: Panel) -> Spot {
-  Spot {
+// The sheet has been turned over from its front, so the front is mirrored underneath.
+pub spec fn laid_back_up(folding: Scheme, turn: Turn, panel: Panel) -> Spot {
+  as_drawn = Spot {
     columns: folding.columns,
     rows: folding.rows,
     layers: 1,
-    column: if panel.side is :back { panel.column } else { folding.columns - 1 - panel.column },
+    column: panel.column,
     row: panel.row,
     layer: 0,
     faces_up: panel.side is :back,
     is_inverted: false,
+  }
+
+  if panel.side is :back { return as_drawn }
+  match turn {
+    :sideways => Spot { ..as_drawn, column: folding.columns - 1 - panel.column }
+    :tumble => Spot { ..as_drawn, row: folding.rows - 1 - panel.row, is_inverted: true }
   }
 }
 
@@ -43,59 +49,82 @@ pub spec fn folded(spot: Spot, fold: Fold) -> Spot {
       if spot.column < columns { return Spot { ..stays, columns } }
       Spot { ..moves, columns, column: spot.columns - 1 - spot.column }
     }
+    :left_over_right => {
+      columns = spot.columns / 2
+      if spot.column >= columns {
+        return Spot { ..stays, columns, column: spot.column - columns }
+      }
+
+      Spot { ..moves, columns, column: columns - 1 - spot.column }
+    }
     :top_down => {
       rows = spot.rows / 2
       if spot.row >= rows { return Spot { ..stays, rows, row: spot.row - rows } }
       Spot { ..moves, rows, row: rows - 1 - spot.row, is_inverted: not spot.is_inverted }
     }
+    :bottom_up => {
+      rows = spot.rows / 2
+      if spot.row < rows { return Spot { ..stays, rows } }
+      Spot { ..moves, rows, row: spot.rows - 1 - spot.row, is_inverted: not spot.is_inverted }
+    }
   }
 }
 
-pub spec fn after_folds(folding: Scheme, count: Int, panel: Panel) -> Spot {
-  if count < 1 or count > folding.fold_count { return laid_back_up(folding, panel) }
-  folded(after_folds(folding, count - 1, panel), folding.fold(count))
+pub spec fn after_folds(folding: Scheme, turn: Turn, count: Int, panel: Panel) -> Spot {
+  if count < 1 or count > folding.fold_count { return laid_back_up(folding, turn, panel) }
+  folded(after_folds(folding, turn, count - 1, panel), folding.fold(turn, count))
 }
 
 // The folded sheet lies face down, so it reads from the bench upward, two pages to a leaf.
-pub spec fn place_in_folded_sheet(folding: Scheme, panel: Panel) -> Int {
-  spot = after_folds(folding, folding.fold_count, panel)
+pub spec fn place_in_folded_sheet(folding: Scheme, turn: Turn, panel: Panel) -> Int {
+  spot = after_folds(folding, turn, folding.fold_count, panel)
   2 * spot.layer + if spot.faces_up { 2 } else { 1 }
 }
 
-pub spec fn ends_upright(folding: Scheme, panel: Panel, head: Head) -> Bool {
-  after_folds(folding, folding.fold_count, panel).is_inverted == (head is :down)
+// A book that's lying face down has its head away from the binder if its spine is on the right, and
+// toward the binder if it's on the left.
+pub spec fn ends_upright(folding: Scheme, turn: Turn, panel: Panel, head: Head) -> Bool {
+  points_away = after_folds(folding, turn, folding.fold_count, panel).is_inverted == (head is :down)
+  points_away == (folding.fold(turn, folding.fold_count) is :right_over_left)
 }
 
-// The folds leave a packet the size of one page. The last leaves its spine on the right, where the
-// spine of a book that's lying face down belongs.
-pub proof fn folds_make_a_booklet(folding: Scheme, panel: Panel) {
-  claim after_folds(folding, folding.fold_count, panel).columns == 1
-  claim after_folds(folding, folding.fold_count, panel).rows == 1
-  claim 2 * after_folds(folding, folding.fold_count, panel).layers == folding.pages_per_sheet
-  claim folding.fold(folding.fold_count) is :right_over_left
+// The folds leave a packet the size of one page. The last leaves its spine on the right, or on the
+// left if the sheet was tumbled.
+pub proof fn folds_make_a_booklet(folding: Scheme, turn: Turn, panel: Panel) {
+  claim after_folds(folding, turn, folding.fold_count, panel).columns == 1
+  claim after_folds(folding, turn, folding.fold_count, panel).rows == 1
+  claim 2 * after_folds(folding, turn, folding.fold_count, panel).layers == folding.pages_per_sheet
+  claim folding.fold(turn, folding.fold_count)
+    == if turn is :sideways { Fold.right_over_left } else { Fold.left_over_right }
 }
 
-pub spec fn are_stacked(folding: Scheme, folds: Int, a: Panel, b: Panel) -> Bool {
-  spot_a = after_folds(folding, folds, a)
-  spot_b = after_folds(folding, folds, b)
+pub spec fn are_stacked(folding: Scheme, turn: Turn, folds: Int, a: Panel, b: Panel) -> Bool {
+  spot_a = after_folds(folding, turn, folds, a)
+  spot_b = after_folds(folding, turn, folds, b)
   spot_a.column == spot_b.column and spot_a.row == spot_b.row
 }
 
-pub spec fn are_back_to_back(folding: Scheme, a: Panel, b: Panel) -> Bool {
-  a.side != b.side and are_stacked(folding, 0, a, b)
+pub spec fn are_back_to_back(folding: Scheme, turn: Turn, a: Panel, b: Panel) -> Bool {
+  a.side != b.side and are_stacked(folding, turn, 0, a, b)
 }
 
 // Of two panels that are next to each other: this fold is the one that bends the paper between
 // them.
-pub spec fn is_creased_by(folding: Scheme, number: Int, a: Panel, b: Panel) -> Bool {
-  are_stacked(folding, number, a, b) and not are_stacked(folding, number - 1, a, b)
+pub spec fn is_creased_by(folding: Scheme, turn: Turn, number: Int, a: Panel, b: Panel) -> Bool {
+  are_stacked(folding, turn, number, a, b) and not are_stacked(folding, turn, number - 1, a, b)
 }
 
 // Both panels are in sight before this fold, and it lays the first face to face on the second.
-pub spec fn lands_on(folding: Scheme, number: Int, moving: Panel, still: Panel) -> Bool {
-  upper = after_folds(folding, number, moving)
-  lower = after_folds(folding, number, still)
-  are_stacked(folding, number, moving, still)
+pub spec fn lands_on(
+  folding: Scheme,
+  turn: Turn,
+  number: Int,
+  moving: Panel,
+  still: Panel,
+) -> Bool {
+  upper = after_folds(folding, turn, number, moving)
+  lower = after_folds(folding, turn, number, still)
+  are_stacked(folding, turn, number, moving, still)
     and upper.layer == upper.layers / 2
     and lower.layer == upper.layer - 1
     and lower.faces_up
@@ -107,7 +136,7 @@ pub spec fn lands_on(folding: Scheme, number: Int, moving: Panel, still: Panel) 
 // it.
 pub spec fn place_in_bound_book(sheet: Sheet, panel: Panel) -> Int {
   whole = sheet.folding.pages_per_sheet
-  own = place_in_folded_sheet(sheet.folding, panel)
+  own = place_in_folded_sheet(sheet.folding, :sideways, panel)
   earlier = (sheet.index - sheet.outer_sheets) * whole
   around = sheet.outer_sheets * whole / 2
   inside = if 2 * own > whole { sheet.inner_sheets * whole } else { 0 }

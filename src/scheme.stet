@@ -7,14 +7,18 @@ pub table Scheme | columns: Size | rows: Size | fold_count: Size | pages_per_she
   octavo         | 4             | 2          | 3                | 16
 }
 
-// The sheet turns over sideways between its sides, so its top edge is the same on both.
 pub type Side = front | back
+
+// How the sheet goes over from its front to its back.
+pub type Turn =
+  | sideways  // Its left edge goes to the right, and its top edge stays on top.
+  | tumble    // Its top edge goes to the bottom, and its left edge stays on the left.
 
 // The way that the top of a page points, as the sheet is drawn.
 pub type Head = up | down
 
-// Folds are made with the back of the sheet facing up.
-pub type Fold = right_over_left | top_down
+// Folds are made with the back of the sheet facing up, just as the turn leaves it.
+pub type Fold = right_over_left | left_over_right | top_down | bottom_up
 
 // A page's place on a sheet. Columns and rows count from the top left of the side that's in view.
 pub data Panel { side: Side, column: Size, row: Size }
@@ -22,51 +26,60 @@ pub data Panel { side: Side, column: Size, row: Size }
 pub fn Scheme.has(self, panel: Panel) -> Bool { panel.column < @columns and panel.row < @rows }
 
 // Folds are numbered from 1, in the order that they're made.
-pub fn Scheme.fold(self, number: Int) -> Fold {
+pub fn Scheme.fold(self, turn: Turn, number: Int) -> Fold {
   require 1 <= number <= @fold_count
 
   match (self, number) {
-    (:quarto, 1) | (:octavo, 2) => :top_down
-    else => :right_over_left
+    (:quarto, 1) | (:octavo, 2) => if turn is :sideways { :top_down } else { :bottom_up }
+    else => if turn is :sideways { :right_over_left } else { :left_over_right }
   }
 }
 
 // The traditional layouts, which printers call the outer and the inner forme.
-table forme_row(scheme: Scheme, side: Side, row: Size) -> [Int] {
-  :folio  | :front | _ => [4, 1]
-  :folio  | :back  | _ => [2, 3]
-  :quarto | :front | 0 => [5, 4]
-  :quarto | :front | _ => [8, 1]
-  :quarto | :back  | 0 => [3, 6]
-  :quarto | :back  | _ => [2, 7]
-  :octavo | :front | 0 => [5, 12, 9, 8]
-  :octavo | :front | _ => [4, 13, 16, 1]
-  :octavo | :back  | 0 => [7, 10, 11, 6]
-  :octavo | :back  | _ => [2, 15, 14, 3]
+table forme_row(scheme: Scheme, turn: Turn, side: Side, row: Size) -> [Int] {
+  :folio  | _         | :front | _ => [4, 1]
+  :folio  | :sideways | :back  | _ => [2, 3]
+  :folio  | :tumble   | :back  | _ => [3, 2]
+  :quarto | _         | :front | 0 => [5, 4]
+  :quarto | _         | :front | _ => [8, 1]
+  :quarto | :sideways | :back  | 0 => [3, 6]
+  :quarto | :sideways | :back  | _ => [2, 7]
+  :quarto | :tumble   | :back  | 0 => [7, 2]
+  :quarto | :tumble   | :back  | _ => [6, 3]
+  :octavo | _         | :front | 0 => [5, 12, 9, 8]
+  :octavo | _         | :front | _ => [4, 13, 16, 1]
+  :octavo | :sideways | :back  | 0 => [7, 10, 11, 6]
+  :octavo | :sideways | :back  | _ => [2, 15, 14, 3]
+  :octavo | :tumble   | :back  | 0 => [3, 14, 15, 2]
+  :octavo | :tumble   | :back  | _ => [6, 11, 10, 7]
 }
 
-pub fn Scheme.page_at(self, panel: Panel) -> Int {
+pub fn Scheme.page_at(self, turn: Turn, panel: Panel) -> Int {
   require @has(panel)
   claim 1 <= result <= @pages_per_sheet
-  claim result == paper.place_in_folded_sheet(self, panel)
+  claim result == paper.place_in_folded_sheet(self, turn, panel)
 
-  forme_row(self, panel.side, panel.row)[panel.column]
+  forme_row(self, turn, panel.side, panel.row)[panel.column]
 }
 
-pub fn Scheme.head_at(self, panel: Panel) -> Head {
+pub fn Scheme.head_at(self, turn: Turn, panel: Panel) -> Head {
   require @has(panel)
-  claim paper.ends_upright(self, panel, result)
+  claim paper.ends_upright(self, turn, panel, result)
 
-  if panel.row == @rows - 1 { :up } else { :down }
+  if self is :folio {
+    if turn is :tumble and panel.side is :back { :down } else { :up }
+  } else {
+    if panel.row == 0 { :down } else { :up }
+  }
 }
 
-pub fn Scheme.panel_of(self, page: Int) -> Panel {
+pub fn Scheme.panel_of(self, turn: Turn, page: Int) -> Panel {
   require 1 <= page <= @pages_per_sheet
-  claim @has(result) and @page_at(result) == page
+  claim @has(result) and @page_at(turn, result) == page
 
   for side in Side.all {
     for row in 0..@rows {
-      if forme_row(self, side, row).find(page) is some(column) {
+      if forme_row(self, turn, side, row).find(page) is some(column) {
         return Panel { side, column, row }
       }
     }
@@ -76,24 +89,28 @@ pub fn Scheme.panel_of(self, page: Int) -> Panel {
 }
 
 // Returns the panel on the other side of the same piece of paper.
-pub fn Scheme.behind(self, panel: Panel) -> Panel {
+pub fn Scheme.behind(self, turn: Turn, panel: Panel) -> Panel {
   require @has(panel)
-  claim @has(result) and paper.are_back_to_back(self, panel, result)
+  claim @has(result) and paper.are_back_to_back(self, turn, panel, result)
 
-  // The binder is told which way both face, from the head of just one.
-  claim @head_at(result) == @head_at(panel)
+  // As they're drawn, the two face the same way unless the sheet is tumbled.
+  claim (@head_at(turn, result) == @head_at(turn, panel)) == (turn is :sideways)
 
   side: Side = if panel.side is :front { :back } else { :front }
-  Panel { side, column: @columns - 1 - panel.column, row: panel.row }
+  match turn {
+    :sideways => Panel { side, column: @columns - 1 - panel.column, row: panel.row }
+    :tumble => Panel { side, column: panel.column, row: @rows - 1 - panel.row }
+  }
 }
 
 // Returns the number of the fold that runs down the left edge of this column, on either side.
 pub fn Scheme.fold_left_of(self, column: Size) -> Int {
   require 1 <= column < @columns
-  claim every side: Side {
+  claim every turn: Turn, side: Side {
     every row in 0..@rows {
       paper.is_creased_by(
         self,
+        turn,
         result,
         Panel { side, column: column - 1, row },
         Panel { side, column, row },
@@ -107,10 +124,11 @@ pub fn Scheme.fold_left_of(self, column: Size) -> Int {
 // Returns the number of the fold that runs along the top of this row, on either side.
 pub fn Scheme.fold_above(self, row: Size) -> Int {
   require 1 <= row < @rows
-  claim every side: Side {
+  claim every turn: Turn, side: Side {
     every column in 0..@columns {
       paper.is_creased_by(
         self,
+        turn,
         result,
         Panel { side, column, row: row - 1 },
         Panel { side, column, row },
@@ -126,7 +144,9 @@ pub fn Scheme.fold_above(self, row: Size) -> Int {
 pub fn Scheme.pages_meeting_at(self, number: Int) -> (Int, Int) {
   require 1 <= number <= @fold_count
   claim 1 <= result.0 <= @pages_per_sheet and 1 <= result.1 <= @pages_per_sheet
-  claim paper.lands_on(self, number, @panel_of(result.0), @panel_of(result.1))
+  claim every turn: Turn {
+    paper.lands_on(self, turn, number, @panel_of(turn, result.0), @panel_of(turn, result.1))
+  }
 
   match number {
     1 => (3, 2)
