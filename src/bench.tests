@@ -2,7 +2,7 @@ import ./binder
 import ./book { Count, Makeup }
 import ./nesting
 import ./reading
-import ./scheme { Scheme }
+import ./scheme { Scheme, Turn }
 
 fn text_of(layout: Book) -> Text {
   var text = ""
@@ -15,11 +15,12 @@ test "a book that's bound from the text reads in order, upright, with no spare p
   folding = each(Scheme.all)
   sizes: nesting.Sizes = each([1], [2], [3], [5], [3, 1], [1, 3, 2])
   makeup = each(Makeup.all)
+  turn = each(Turn.all)
 
   // This tries every way for each listed gathering to end, and goes on to where the last repeats.
   full = sizes.sum() * folding.pages_per_sheet
   for pages in 1..=2 * full + 1 {
-    layout = Book { pages, folding, sizes, makeup }
+    layout = Book { pages, folding, sizes, makeup, turn }
     binder.check_saved_text(layout, text_of(layout))
   }
 }
@@ -44,7 +45,7 @@ test "any sheet of any book folds into its own pages" (layout: Book, choice: Siz
 }
 
 test "the text begins with the book and its blanks, and fits 80 columns" {
-  layout = Book { pages: 999, folding: each(Scheme.all), sizes: [2] }
+  layout = Book { pages: 999, folding: each(Scheme.all), sizes: [2], turn: each(Turn.all) }
   lines = text_of(layout).lines().map(line => copy line)
   expect lines[0] == "999 pages · {layout.folding.name} · 2 sheets to a gathering"
   expect lines[1].starts_with("Blanks {layout.blank_count()} at the end: ")

@@ -8,7 +8,11 @@ import ./book { Book }
 import ./reading { Page, PlanRow, ShownSheet, numbers_in, wording }
 import ./wanted
 
-pub const turn_step = "Turn sideways, like a book's page. The top edge stays on top; ● goes right."
+pub const sideways_step =
+  "Turn sideways, like a book's page. The top edge stays on top; ● goes right."
+
+pub const tumble_step =
+  "Turn end over end, top edge to the bottom. The left edge stays on the left."
 
 // One panel's worth of paper, lying on the bench.
 data Leaf { upper: Page, lower: Page }
@@ -16,27 +20,36 @@ data Leaf { upper: Page, lower: Page }
 // A partly folded sheet, as rows of piles. Each pile lists its leaves from the bench upward.
 type Packet = List<List<List<Leaf>>>
 
-// Prints the front, turns the sheet so that the corner mark goes from left to right, and prints the
-// back.
-fn print_sheet(sheet: ShownSheet) -> Packet {
-  expect sheet.steps[0] == turn_step
+// Returns the front as it lies underneath after the turn. Folding has to start from right there.
+fn turned_front(sheet: ShownSheet) -> List<List<Page>> {
+  if sheet.is_tumbled {
+    expect sheet.steps[0] == tumble_step
+    expect sheet.steps[1] == "Fold this sheet by itself, with BACK up and ● at the lower left:"
+    return sheet.front.rows.reversed().map(row => row.map(page => inverted(page)))
+  }
+
+  expect sheet.steps[0] == sideways_step
   expect sheet.steps[1] == "Fold this sheet by itself, from BACK up with ● at the top right:"
-  back = sheet.back.rows
-  List.filled_by(back.size, row => {
-    underneath = sheet.front.rows[row].reversed()
-    List.filled_by(back[row].size, column => [
-      Leaf { upper: back[row][column], lower: underneath[column] },
-    ])
-  })
+  sheet.front.rows.map(row => row.reversed())
 }
 
-// Returns the side that a page is printed on, the page, and the one on the back of it.
+// Prints the front, turns the sheet over, and prints the back.
+fn print_sheet(sheet: ShownSheet) -> Packet {
+  (underneath, back) = (turned_front(sheet), sheet.back.rows)
+  List.filled_by(back.size, row => List.filled_by(back[row].size, column => [
+    Leaf { upper: back[row][column], lower: underneath[row][column] },
+  ]))
+}
+
+// Returns the side that a page is printed on, the page, and the one on the back of it. Each faces
+// the way that it's drawn.
 pub fn find_leaf(sheet: ShownSheet, number: Int) -> (Text, Page, Page) {
   for row in print_sheet(sheet) {
     for pile in row {
-      leaf = pile[0]
-      if leaf.lower.number == number { return ("FRONT", leaf.lower, leaf.upper) }
-      if leaf.upper.number == number { return ("BACK", leaf.upper, leaf.lower) }
+      back = pile[0].upper
+      front = if sheet.is_tumbled { inverted(pile[0].lower) } else { pile[0].lower }
+      if front.number == number { return ("FRONT", front, back) }
+      if back.number == number { return ("BACK", back, front) }
     }
   }
 
@@ -60,8 +73,20 @@ fn fold(packet: Packet, motion: Str) -> Packet {
     }))
   }
 
-  expect motion == "(#) top half down onto the bottom"
+  if motion == "(#) left half over onto the right" {
+    return packet.map(row => List.filled_by(row.size / 2, column => {
+      row[row.size / 2 + column] + turned_sideways(row[row.size / 2 - 1 - column])
+    }))
+  }
+
   half = packet.size / 2
+  if motion == "(#) bottom half over onto the top" {
+    return List.filled_by(half, row => List.filled_by(packet[0].size, column => {
+      packet[row][column] + turned_head_over_heels(packet[packet.size - 1 - row][column])
+    }))
+  }
+
+  expect motion == "(#) top half down onto the bottom"
   List.filled_by(half, row => List.filled_by(packet[0].size, column => {
     packet[half + row][column] + turned_head_over_heels(packet[half - 1 - row][column])
   }))
@@ -95,10 +120,14 @@ fn fold_sheet(sheet: ShownSheet) -> List<Page> {
     }
   }
 
-  // The spine is on the right, so the book lies face down and reads from the bench upward.
+  // With its spine on the right, the book lies face down and reads from the bench upward. If the
+  // spine is on the left, the binder spins it around to there.
   expect packet.size == 1 and packet[0].size == 1
+  pages = packet[0][0].flat_map(leaf => [leaf.lower, leaf.upper])
+  if steps[steps.size - 1].contains("left half") { return pages.map(page => inverted(page)) }
+
   expect steps[steps.size - 1].contains("right half")
-  packet[0][0].flat_map(leaf => [leaf.lower, leaf.upper])
+  pages
 }
 
 // Folded sheets, one inside another, with the first page on top and the spine on the left.
@@ -202,6 +231,7 @@ fn blanks_found(sheets: [ShownSheet], book: [Page]) -> Text {
 // Binds the sheets with the first gathering on top, and reads the book. `title` and `blanks_line`
 // are what the program said about it.
 pub fn check_binding(layout: Book, sheets: [ShownSheet], title: Str, blanks_line: Str) {
+  expect sheets.all(sheet => sheet.is_tumbled == (layout.turn is :tumble))
   gatherings = bind(sheets)
   pages = gatherings.flat_map(gathering => gathering.pages)
   expect pages.size >= layout.pages
@@ -266,6 +296,7 @@ pub fn check_sheet(layout: Book, index: Int, sheet: ShownSheet) {
   outer_sheets = index - gathering.sheets_before
   inner_sheets = gathering.size - outer_sheets - 1
 
+  expect sheet.is_tumbled == (layout.turn is :tumble)
   pages = fold_sheet(sheet)
   expect pages.size == whole and sheet.title.starts_with("Sheet {index + 1} of ")
   expect sheet.title.contains("gathering {gathering.number} of ")

@@ -3,7 +3,7 @@
 // Sheets and gatherings are indexed from 0, and pages are numbered from 1, as they're printed.
 import ./nesting { Sizes }
 import ./paper
-import ./scheme { Panel, Scheme }
+import ./scheme { Panel, Scheme, Turn }
 import ./shares { Shares }
 
 // The spec sets no upper limit. This one only keeps the arithmetic in range.
@@ -17,11 +17,18 @@ pub type Makeup =
   | even  // They're left out, and the other sheets are shared among as many gatherings.
 
 // What the binder chooses. Everything else follows from it.
-pub data Book { pages: Count, folding: Scheme, sizes: Sizes, makeup: Makeup = :full }
+pub data Book {
+  pages: Count,
+  folding: Scheme,
+  sizes: Sizes,
+  makeup: Makeup = :full,
+  turn: Turn = :sideways,
+}
 
 // A sheet, and its place in the nest that makes up its gathering.
 pub data Sheet {
   folding: Scheme,
+  turn: Turn,
   index: Int,
   gathering: Int,
   // How many sheets of the gathering are wrapped around this one, and how many are inside it.
@@ -184,7 +191,7 @@ pub fn Book.has(self, place: Place) -> Bool {
 pub fn Book.sheet(self, index: Int) -> Sheet {
   require 0 <= index < @sheet_count()
   claim never panics
-  claim result.folding == @folding and result.index == index
+  claim result.folding == @folding and result.turn == @turn and result.index == index
   claim 0 <= result.outer_sheets and 0 <= result.inner_sheets
   claim 0 <= result.gathering < @gathering_count()
   claim result.first_in_gathering() == @sheets_before(result.gathering)
@@ -197,6 +204,7 @@ pub fn Book.sheet(self, index: Int) -> Sheet {
   gathering = @gathering_of(index)
   Sheet {
     folding: @folding,
+    turn: @turn,
     index,
     gathering,
     outer_sheets: index - @sheets_before(gathering),
@@ -228,7 +236,7 @@ pub fn Sheet.page_at(self, panel: Panel) -> Int {
   require @folding.has(panel)
   claim result == paper.place_in_bound_book(self, panel)
 
-  @book_page(@folding.page_at(:sideways, panel))
+  @book_page(@folding.page_at(@turn, panel))
 }
 
 pub fn Book.page_at(self, place: Place) -> Int {
@@ -259,7 +267,7 @@ pub fn Book.locate(self, page: Int) -> Place {
 
   Place {
     sheet: neighbor.first_in_gathering() + outer_sheets,
-    panel: @folding.panel_of(:sideways, own_page),
+    panel: @folding.panel_of(@turn, own_page),
   }
 }
 
@@ -271,7 +279,7 @@ pub fn Book.behind(self, place: Place) -> Place {
   claim @has(result)
   claim @page_at(result) == @page_at(place) + if @page_at(place) % 2 == 1 { 1 } else { -1 }
 
-  Place { sheet: place.sheet, panel: @folding.behind(:sideways, place.panel) }
+  Place { sheet: place.sheet, panel: @folding.behind(@turn, place.panel) }
 }
 
 pub proof fn no_page_is_printed_twice(book: Book, a: Place, b: Place) {
@@ -285,7 +293,7 @@ pub proof fn first_page_finds_its_sheet(book: Book, index: Int) {
   spec page = book.sheet(index).book_page(1)
   claim 1 <= page <= book.last_page() and book.locate(page).sheet == index
 
-  spec place = Place { sheet: index, panel: book.folding.panel_of(:sideways, 1) }
+  spec place = Place { sheet: index, panel: book.folding.panel_of(book.turn, 1) }
   prove book.page_at(place) == page
   if book.locate(page) != place { no_page_is_printed_twice(book, book.locate(page), place) }
 }
@@ -354,7 +362,7 @@ pub proof fn plan_has_the_right_pages(book: Book, gathering: Int, place: Place) 
 // A row's middle is the two panels that the last fold of its innermost sheet lays face to face.
 pub proof fn plan_has_the_right_middle(book: Book, gathering: Int, upper: Panel, lower: Panel) {
   require 0 <= gathering < book.gathering_count(), book.folding.has(upper), book.folding.has(lower)
-  require paper.lands_on(book.folding, :sideways, book.folding.fold_count, upper, lower)
+  require paper.lands_on(book.folding, book.turn, book.folding.fold_count, upper, lower)
 
   spec row = book.gathering(gathering)
   spec innermost = book.sheet(row.first_sheet + row.size - 1)

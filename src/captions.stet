@@ -3,7 +3,7 @@ import extra/tui { Run, Style }
 import ./book { Book, Sheet }
 import ./diagram { corner_mark }
 import ./nesting
-import ./scheme { Fold }
+import ./scheme { Fold, Head, Turn }
 
 const label_width = 7
 
@@ -40,9 +40,9 @@ pub fn sheet_title(layout: Book, sheet: Sheet) -> Text {
 
 // Returns a line for each thing to do with this sheet, in order.
 pub fn steps(sheet: Sheet) -> List<List<Run>> {
-  start = "this sheet by itself, from BACK up with {corner_mark} at the top right:"
+  start = "this sheet by itself, {starting_position(sheet.turn)}:"
   var lines = List<List<Run>>()
-  lines.push(turn_step())
+  lines.push(turn_step(sheet.turn))
   lines.push(labeled("Fold", diagram.fold_style, start))
   for number in 1..=sheet.folding.fold_count {
     lines.push(
@@ -54,9 +54,17 @@ pub fn steps(sheet: Sheet) -> List<List<Run>> {
   lines
 }
 
-pub fn turn_step() -> List<Run> {
-  turn = "sideways, like a book's page. The top edge stays on top; {corner_mark} goes right."
-  labeled("Turn", diagram.turn_style, turn)
+pub fn turn_step(turn: Turn) -> List<Run> { labeled("Turn", diagram.turn_style, turning(turn)) }
+
+// Each step is as long for one turn as for the other, so that they leave the drawing the same room.
+table turning(turn: Turn) -> Text {
+  :sideways => "sideways, like a book's page. The top edge stays on top; {corner_mark} goes right."
+  :tumble   => "end over end, top edge to the bottom. The left edge stays on the left."
+}
+
+table starting_position(turn: Turn) -> Text {
+  :sideways => "from BACK up with {corner_mark} at the top right"
+  :tumble   => "with BACK up and {corner_mark} at the lower left"
 }
 
 table motion(fold: Fold) -> Str {
@@ -70,7 +78,7 @@ fn fold_step(sheet: Sheet, number: Int) -> Text {
   (moving, still) = sheet.folding.pages_meeting_at(number)
   check = "{sheet.book_page(moving)} lands on {sheet.book_page(still)}"
   ending = if number == sheet.folding.fold_count { ". It's the spine." } else { "." }
-  "{motion(sheet.folding.fold(:sideways, number))}, so {check}{ending}"
+  "{motion(sheet.folding.fold(sheet.turn, number))}, so {check}{ending}"
 }
 
 fn nest_step(sheet: Sheet) -> Text {
@@ -100,15 +108,21 @@ pub fn blanks(layout: Book) -> List<Run> {
 // Says where a page is on its sheet, and what's on its back.
 pub fn page_answer(layout: Book, page: Int) -> Text {
   place = layout.locate(page)
-  facing = if layout.folding.head_at(:sideways, place.panel) is :up {
-    "upright"
+  behind = layout.behind(place)
+  head = layout.folding.head_at(layout.turn, place.panel)
+  other_head = layout.folding.head_at(layout.turn, behind.panel)
+  other = page_name(layout, layout.page_at(behind))
+  start = "Page {page_name(layout, page)} is on the {place.panel.side.name.upper_ascii()}"
+  if head == other_head {
+    "{start}, backed by {other}. Both are {facing(head)}."
   } else {
-    "upside down"
+    "{start}, {facing(head)}, backed by {other}, {facing(other_head)}."
   }
+}
 
-  other = page_name(layout, layout.page_at(layout.behind(place)))
-  side = place.panel.side.name.upper_ascii()
-  "Page {page_name(layout, page)} is on the {side}, backed by {other}. Both are {facing}."
+table facing(head: Head) -> Str {
+  :up   => "upright"
+  :down => "upside down"
 }
 
 fn page_name(layout: Book, page: Int) -> Text {

@@ -35,6 +35,22 @@ test "the steps name the sheet's own pages" {
   ]
 }
 
+test "a tumbled sheet is folded from the way that it comes out" {
+  expect steps(Book { ..quartos, turn: :tumble }.sheet(1)).map(line => plain(line)) == [
+    "Turn   end over end, top edge to the bottom. The left edge stays on the left.",
+    "Fold   this sheet by itself, with BACK up and ● at the lower left:",
+    "  (1)  bottom half over onto the top, so 7 lands on 6.",
+    "  (2)  left half over onto the right, so 17 lands on 8. It's the spine.",
+    "Nest   with 5 on top, spine left: into sheet 1, between 4 and 21.",
+  ]
+}
+
+test "the pages of a tumbled leaf are said to face opposite ways" {
+  tumbled = Book { ..quartos, turn: :tumble }
+  expect page_answer(tumbled, 1) == "Page 1 is on the FRONT, upright, backed by 2, upside down."
+  expect page_answer(tumbled, 2) == "Page 2 is on the BACK, upside down, backed by 1, upright."
+}
+
 test "an outermost sheet takes the next one, unless it's alone" {
   expect nest_step(quartos.sheet(3))
     == "with 25 on top, spine left: sheet 5 goes in between 28 and 45."

@@ -1,7 +1,7 @@
 // Draws the front and the back of a sheet side by side, with the turn between them.
 import extra/tui { Frame, Style }
 import ./book { Book, Sheet }
-import ./scheme { Head, Panel, Scheme, Side }
+import ./scheme { Head, Panel, Scheme, Side, Turn }
 
 // Marks the same corner of the paper on both sides, so that a wrong turn is easy to see.
 pub const corner_mark = "●"
@@ -11,8 +11,12 @@ pub const blank_style = Style { color: :yellow }
 
 const crease_style = Style { color: :cyan }
 const blank_word = "blank"
-const turn_sign = ["turn over", "════════▶", "sideways"]
 const gutter_width = 11
+
+table turn_sign(turn: Turn) -> [Str] {
+  :sideways => ["turn over", "════════▶", "sideways"]
+  :tumble   => ["turn end", "over end", "▼  ▼  ▼"]
+}
 
 // A fold's number is centered on the edge of the sheet, so it overhangs by a column.
 const margin = 1
@@ -79,7 +83,7 @@ pub fn draw(layout: Book, sheet: Sheet, size: PanelSize, highlighted: [Int] = []
 
   for side in Side.all {
     left = if side is :front { margin } else { gutter_left + gutter_width }
-    grid = Grid { folding, side, size, left, top: 1 }
+    grid = Grid { folding, turn: sheet.turn, side, size, left, top: 1 }
     grid.draw_lines(edit frame)
     grid.draw_labels(edit frame)
     for row in 0..folding.rows {
@@ -96,7 +100,7 @@ pub fn draw(layout: Book, sheet: Sheet, size: PanelSize, highlighted: [Int] = []
     }
   }
 
-  for row, line in turn_sign {
+  for row, line in turn_sign(sheet.turn) {
     frame.put(gutter_left, frame.rows / 2 - 1 + row, centered(line, gutter_width), turn_style)
   }
 
@@ -104,7 +108,7 @@ pub fn draw(layout: Book, sheet: Sheet, size: PanelSize, highlighted: [Int] = []
 }
 
 // One side of the sheet, and where its top left corner is in the frame.
-type Grid { folding: Scheme, side: Side, size: PanelSize, left: Int, top: Int }
+type Grid { folding: Scheme, turn: Turn, side: Side, size: PanelSize, left: Int, top: Int }
 
 // These give the line before a column or a row. One past the last is the far edge of the sheet.
 fn Grid.x(self, column: Int) -> Int { @left + column * (@size.width + 1) }
@@ -132,11 +136,18 @@ fn Grid.draw_labels(self, edit frame: Frame) {
   title = centered(@side.name.upper_ascii(), side_width(@folding, @size))
   frame.put(@left, @top - 1, title, Style { bold: true })
 
-  // The sheet turns sideways, so the front's left edge is the back's right edge.
-  marked_edge = if @side is :front { @left } else { @x(@folding.columns) }
-  frame.put(marked_edge, @top, corner_mark, turn_style)
+  (corner_x, corner_y) = match (@side, @turn) {
+    (:front, _) => (@left, @top)
+    (:back, :sideways) => (@x(@folding.columns), @top)
+    (:back, :tumble) => (@left, @y(@folding.rows))
+  }
+
+  frame.put(corner_x, corner_y, corner_mark, turn_style)
+
+  // These numbers overhang, so they go on the edge that's away from the turn's sign.
+  outer_edge = if @side is :front { @left } else { @x(@folding.columns) }
   for row in 1..@folding.rows {
-    frame.put(marked_edge - 1, @y(row), fold_label(@folding.fold_above(row)), fold_style)
+    frame.put(outer_edge - 1, @y(row), fold_label(@folding.fold_above(row)), fold_style)
   }
 
   for column in 1..@folding.columns {
@@ -146,7 +157,7 @@ fn Grid.draw_labels(self, edit frame: Frame) {
 
 // A panel is drawn from its head to its foot, so all of it but the lettering turns with the page.
 fn Grid.draw_panel(self, edit frame: Frame, panel: Panel, page: Int, is_blank: Bool, style: Style) {
-  head = @folding.head_at(:sideways, panel)
+  head = @folding.head_at(@turn, panel)
   middle = @size.height / 2
   for from_head in 0..@size.height {
     content: Text = match from_head - middle {

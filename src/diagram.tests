@@ -18,6 +18,21 @@ test "an octavo with two blanks" {
   ]
 }
 
+test "the same octavo, tumbled" {
+  expect picture(Book { pages: 14, folding: :octavo, sizes: [1], turn: :tumble }, 0) == [
+    "           FRONT                               BACK",
+    " ●────(3)───(1)───(3)────┐           ┌────(3)───(1)───(3)────┐",
+    " │     ╎     ╎     ╎     │           │     ╎     ╎blank╎     │",
+    " │  5  ╎ 12  ╎  9  ╎  8  │           │  3  ╎ 14  ╎ 15  ╎  2  │",
+    " │  ↓  ╎  ↓  ╎  ↓  ╎  ↓  │ turn end  │  ↓  ╎  ↓  ╎  ↓  ╎  ↓  │",
+    "(2)╌╌╌╌┼╌╌╌╌╌┼╌╌╌╌╌┼╌╌╌╌╌│ over end  │╌╌╌╌╌┼╌╌╌╌╌┼╌╌╌╌╌┼╌╌╌╌(2)",
+    " │  ↑  ╎  ↑  ╎  ↑  ╎  ↑  │  ▼  ▼  ▼  │  ↑  ╎  ↑  ╎  ↑  ╎  ↑  │",
+    " │  4  ╎ 13  ╎ 16  ╎  1  │           │  6  ╎ 11  ╎ 10  ╎  7  │",
+    " │     ╎     ╎blank╎     │           │     ╎     ╎     ╎     │",
+    " └───────────────────────┘           ●───────────────────────┘",
+  ]
+}
+
 test "panels widen for long page numbers" {
   expect picture(Book { pages: 100_000, folding: :folio, sizes: [25_000] }, 0) == [
     "        FRONT                         BACK",

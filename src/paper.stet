@@ -136,7 +136,7 @@ pub spec fn lands_on(
 // it.
 pub spec fn place_in_bound_book(sheet: Sheet, panel: Panel) -> Int {
   whole = sheet.folding.pages_per_sheet
-  own = place_in_folded_sheet(sheet.folding, :sideways, panel)
+  own = place_in_folded_sheet(sheet.folding, sheet.turn, panel)
   earlier = (sheet.index - sheet.outer_sheets) * whole
   around = sheet.outer_sheets * whole / 2
   inside = if 2 * own > whole { sheet.inner_sheets * whole } else { 0 }

@@ -9,7 +9,14 @@ pub data Crease { fold: Int, between: (Int, Int) }
 // One side of a sheet. Its rows run from the top, and each row from the left.
 pub data SideDrawing { rows: List<List<Page>>, creases: List<Crease> }
 
-pub data ShownSheet { title: Text, front: SideDrawing, back: SideDrawing, steps: List<Text> }
+// `is_tumbled` is what the sign between the sides and the corner marks say.
+pub data ShownSheet {
+  title: Text,
+  front: SideDrawing,
+  back: SideDrawing,
+  is_tumbled: Bool,
+  steps: List<Text>,
+}
 
 type Picture { lines: List<List<Char>> }
 
@@ -82,7 +89,7 @@ fn Picture.read_side(self, left: Int, right: Int, top: Int, bottom: Int) -> Side
     read_page(@words(xs[column] + 1, xs[column + 1], ys[row] + 1, ys[row + 1]))
   }))
 
-  marked_edge = if @cell(left, top) == '●' { left } else { right }
+  outer_edge = if @cell(left, top) == '●' { left } else { right }
   var creases = List<Crease>()
   for row, pages in rows {
     for column, page in pages {
@@ -93,7 +100,7 @@ fn Picture.read_side(self, left: Int, right: Int, top: Int, bottom: Int) -> Side
 
       if row > 0 {
         between = (rows[row - 1][column].number, page.number)
-        creases.push(Crease { fold: @fold_number(marked_edge, ys[row]), between })
+        creases.push(Crease { fold: @fold_number(outer_edge, ys[row]), between })
       }
     }
   }
@@ -125,18 +132,28 @@ pub fn read_sheet(text: Str) -> ShownSheet {
   lines = text.lines()
   picture = Picture { lines: lines.map(line => line.char_list()) }
   (top, bottom) = (picture.row_with('●'), picture.row_with('└'))
-  corners = positions(0, picture.lines[bottom].size, x => picture.cell(x, bottom) is '└' | '┘')
+  corners =
+    positions(0, picture.lines[bottom].size, x => picture.cell(x, bottom) is '└' | '┘' | '●')
   [front_left, front_right, back_left, back_right] = corners else panic("a side is cut off")
 
   expect picture.words(front_left, front_right, top - 1, top) == "FRONT"
   expect picture.words(back_left, back_right, top - 1, top) == "BACK"
-  expect picture.words(front_right + 1, back_left, top, bottom) == "turn over ════════▶ sideways"
-  expect corners.map(x => picture.cell(x, top)) == ['●', '┐', '┌', '●']
+  sign = picture.words(front_right + 1, back_left, top, bottom)
+  is_tumbled = sign == "turn end over end ▼ ▼ ▼"
+  marks = [top, bottom].flat_map(y => corners.map(x => picture.cell(x, y)))
+  if is_tumbled {
+    expect marks == ['●', '┐', '┌', '┐', '└', '┘', '●', '┘']
+  } else {
+    expect sign == "turn over ════════▶ sideways"
+    expect marks == ['●', '┐', '┌', '●', '└', '┘', '└', '┘']
+  }
+
   heading = unwrapped(lines[..top - 1])
   ShownSheet {
     title: heading[heading.find_bytes("Sheet ") else panic("the sheet has no title")..],
     front: picture.read_side(front_left, front_right, top, bottom),
     back: picture.read_side(back_left, back_right, top, bottom),
+    is_tumbled,
     steps: read_steps(lines[bottom + 1..]),
   }
 }

@@ -78,7 +78,7 @@ fn sheet_and_steps(state: App, columns: Size, rows: Size, margin: Size) {
   sheet = state.sheet()
   all_steps = captions.steps(sheet) + [captions.blanks(state.layout) + thin_end_hint(state.layout)]
   hint = Run { text: "Make the window larger to see the other steps.", style: warning_style }
-  for steps in [all_steps, [captions.turn_step(), [hint]]] {
+  for steps in [all_steps, [captions.turn_step(sheet.turn), [hint]]] {
     lines = steps.flat_map(step => tui.wrap(step, max(1, columns - 2 * margin)))
     room = Size.of(rows - lines.size) else continue
     size = diagram.fit(state.layout, columns, room) else continue

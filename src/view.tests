@@ -4,7 +4,7 @@ import ./binder
 import ./book { Makeup }
 import ./nesting
 import ./reading { PlanRow, Screen, ShownPlan }
-import ./scheme { Scheme }
+import ./scheme { Scheme, Turn }
 import ./wanted
 
 const up = "\x1b[A"
@@ -63,12 +63,13 @@ test "a book that's bound from the screen reads in order, and the saved text has
   folding = each(Scheme.all)
   sizes: nesting.Sizes = each([1], [2], [3], [1, 3, 2])
   makeup = each(Makeup.all)
+  turn = each(Turn.all)
 
   // The narrow window wraps the steps, and the large ones have taller panels than the text has.
   size = each((80, 24), (64, 36), (120, 40), (240, 75))
   full = sizes.sum() * folding.pages_per_sheet
   for pages in [1, full - 1, full, full + 2, 2 * full + folding.pages_per_sheet / 2 + 1] {
-    check_screens(Book { pages, folding, sizes, makeup }, size)
+    check_screens(Book { pages, folding, sizes, makeup, turn }, size)
   }
 }
 
@@ -84,7 +85,8 @@ fn check_window(keys: Str, layout: Book, size: (Int, Int), whole: Screen) {
 
   screen = reading.read_screen(text)
   if screen.blanks_line is none {
-    steps: List<Text> = [binder.turn_step, "Make the window larger to see the other steps."]
+    turn_step = if layout.turn is :tumble { binder.tumble_step } else { binder.sideways_step }
+    steps: List<Text> = [turn_step, "Make the window larger to see the other steps."]
     expect screen.sheet == reading.ShownSheet { ..whole.sheet, steps }
   } else {
     expect screen == whole
@@ -97,7 +99,7 @@ fn whole_width(layout: Book) -> Int {
 
 test "the size of the window never changes what a sheet says" {
   set_time_limit(120s)
-  layout = Book { pages: 100, folding: each(Scheme.all), sizes: [3] }
+  layout = Book { pages: 100, folding: each(Scheme.all), sizes: [3], turn: each(Turn.all) }
 
   // A question or an answer in the footer can leave less room for the sheet.
   keys = each(end, "g", "b")
@@ -178,8 +180,14 @@ test "in a window of any size, a sheet is shown whole with its turn, or not at a
 ) {
   screen = frame_after("", layout, (Int(columns), Int(rows) / 4)).text()
   if screen.contains("╎") {
-    expect screen.count("┘") == 2 and screen.count("─●") == 1 and screen.count("●─") == 1
-    expect screen.contains("turn over") and screen.contains("▶") and screen.contains("Turn")
+    expect screen.count("┘") == 2 and screen.contains("Turn")
+    if layout.turn is :tumble {
+      expect screen.count("─●") == 0 and screen.count("●─") == 2
+      expect ["turn end", "over end", "▼"].all(part => screen.contains(part))
+    } else {
+      expect screen.count("─●") == 1 and screen.count("●─") == 1
+      expect screen.contains("turn over") and screen.contains("▶")
+    }
   }
 }
 
@@ -198,15 +206,22 @@ fn name_of(page: reading.Page) -> Text {
   if page.is_blank { "{page.number} (blank)" } else { "{page.number}" }
 }
 
+fn facing(page: reading.Page) -> Str {
+  if page.is_upright { "upright" } else { "upside down" }
+}
+
 // The page has to be in the drawing, and the answer and the highlights have to agree with it.
 fn check_answer(frame: tui.Frame, number: Int) {
   screen = reading.read_screen(frame.text())
   (side, page, behind) = binder.find_leaf(screen.sheet, number)
-  expect page.is_upright == behind.is_upright
-  facing = if page.is_upright { "upright" } else { "upside down" }
-  expect screen.footer.starts_with(
-    "Page {name_of(page)} is on the {side}, backed by {name_of(behind)}. Both are {facing}."
-  )
+  expect (page.is_upright == behind.is_upright) == not screen.sheet.is_tumbled
+  ending = if screen.sheet.is_tumbled {
+    "{facing(page)}, backed by {name_of(behind)}, {facing(behind)}."
+  } else {
+    "backed by {name_of(behind)}. Both are {facing(page)}."
+  }
+
+  expect screen.footer.starts_with("Page {name_of(page)} is on the {side}, {ending}")
 
   highlighted = frame.runs().flat_map(row => row.filter(run => run.style.reverse))
   expect highlighted.filter_map(run => run.text.trim().to_int()).sorted()
@@ -219,6 +234,7 @@ test "going to each page of a book tells truly where it is and what's on its bac
     folding: each(Scheme.all),
     sizes: [each(1, 3)],
     makeup: each(Makeup.all),
+    turn: each(Turn.all),
   }
 
   for page in 1..=layout.last_page() { check_answer(frame_after("g{page}\r", layout), page) }
@@ -230,6 +246,7 @@ test "the answers are also true in the middle and at the end of a very long book
     pages: each(9001, book.max_count),
     folding: each(Scheme.all),
     sizes: [each(3, book.max_count)],
+    turn: each(Turn.all),
   }
 
   for before in 0..16 {
@@ -573,7 +590,13 @@ test "the width of the window never changes what the footer says" {
 }
 
 test "a standard terminal has room for everything about any page of a long book" {
-  layout = Book { pages: 9001, folding: each(Scheme.all), sizes: [each(1, 12)] }
+  layout = Book {
+    pages: 9001,
+    folding: each(Scheme.all),
+    sizes: [each(1, 12)],
+    turn: each(Turn.all),
+  }
+
   makeup = each("", "t", "e", "n{list_of(50)}\r")
   screen = screen_after("{makeup}{each("b", "g9000\r", "g5\r", end)}", layout)
   expect screen.contains("Nest") and screen.contains("Blanks") and not screen.contains("…")
