@@ -2,7 +2,7 @@
 import ./book { Book, Count, Makeup, Sheet, max_count }
 import ./nesting { Sizes, max_sizes }
 import ./paper
-import ./scheme { Scheme }
+import ./scheme { Scheme, Turn }
 
 pub type Question = page_count | nesting | page_to_find
 
@@ -169,6 +169,11 @@ pub fn App.toggle_makeup(edit self, makeup: Makeup) {
   claim @layout == Book { ..old @layout, makeup: @layout.makeup }
 
   @change_layout(Book { ..@layout, makeup: if @layout.makeup == makeup { :full } else { makeup } })
+}
+
+pub fn App.toggle_turn(edit self) {
+  turn: Turn = if @layout.turn is :sideways { :tumble } else { :sideways }
+  @change_layout(Book { ..@layout, turn })
 }
 
 pub fn App.ask(edit self, question: Question) { @prompt = Prompt { question } }

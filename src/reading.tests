@@ -9,6 +9,15 @@ pub data Crease { fold: Int, between: (Int, Int) }
 // One side of a sheet. Its rows run from the top, and each row from the left.
 pub data SideDrawing { rows: List<List<Page>>, creases: List<Crease> }
 
+// Writes out the rows, as in "5↓ 4↓ / 8↑ blank 1↑".
+pub fn SideDrawing.summary(self) -> Text {
+  @rows.map(row => row.map(page => page.summary()).join(" ")).join(" / ")
+}
+
+fn Page.summary(self) -> Text {
+  "{@number}{if @is_upright { "↑" } else { "↓" }}{if @is_blank { " blank" } else { "" }}"
+}
+
 // `is_tumbled` is what the sign between the sides and the corner marks say.
 pub data ShownSheet {
   title: Text,

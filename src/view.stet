@@ -21,12 +21,14 @@ const moving_keys = [
   ("q", "quit"),
 ]
 
+// These keep to one row of a standard terminal, since a second would be taken from the sheet.
 const layout_keys = [
-  ("p", "page count"),
+  ("p", "pages"),
   ("f", "folding"),
   ("n + -", "nesting"),
   ("t", "thin end"),
-  ("e", "even out"),
+  ("e", "even"),
+  ("v", "turn"),
   ("o", "plan"),
 ]
 
@@ -208,6 +210,7 @@ fn handle_keys(edit state: App) {
   if ui.is_pressed(:char('-')) { state.nest_more(-1) }
   if ui.is_pressed(:char('t')) { state.toggle_makeup(:thin) }
   if ui.is_pressed(:char('e')) { state.toggle_makeup(:even) }
+  if ui.is_pressed(:char('v')) { state.toggle_turn() }
 
   // The view touches no files. It hands over to main, which saves.
   if ui.is_pressed(:char('s')) { ui.hand_over() }

@@ -127,10 +127,20 @@ test "any sheet of any book is shown with its own pages and steps" (
 }
 
 test "a standard terminal shows a whole sheet, its steps and the keys" {
-  screen = screen_after("", Book { ..octavos, pages: 9999, folding: each(Scheme.all) })
-  expect ["FRONT", "BACK", "turn over", "spine", "Nest", "Blanks", "quit", "e even", "o plan"].all(
-    word => screen.contains(word)
-  )
+  (keys, sign) = each(("", "turn over"), ("v", "over end"))
+  screen = screen_after(keys, Book { ..octavos, pages: 9999, folding: each(Scheme.all) })
+  expect [
+    "FRONT",
+    "BACK",
+    sign,
+    "spine",
+    "Nest",
+    "Blanks",
+    "quit",
+    "e even",
+    "v turn",
+    "o plan",
+  ].all(word => screen.contains(word))
   expect not screen.contains("…")
 }
 
@@ -320,7 +330,8 @@ test "+ and - step every size, or none if one would go out of range" {
 }
 
 test "Esc or an empty answer changes nothing, and keys are only text while a question is open" {
-  expect screen_after("{each("p", "n", "g")}{each("\r", "12\x1b", "qft+\x1b")}") == screen_after("")
+  expect screen_after("{each("p", "n", "g")}{each("\r", "12\x1b", "qftv+\x1b")}")
+    == screen_after("")
 }
 
 test "a bad answer is refused with a reason, and the question stays open" {
@@ -393,6 +404,7 @@ type Action =
   | next_folding
   | toggle_thin
   | toggle_even
+  | toggle_turn
   | toggle_plan
   | escape
 
@@ -417,6 +429,7 @@ fn Action.keys(self) -> Text {
     :next_folding => "f"
     :toggle_thin => "t"
     :toggle_even => "e"
+    :toggle_turn => "v"
     :toggle_plan => "o"
     :escape => "\x1b"
   }
@@ -482,6 +495,7 @@ fn Model.act(edit self, action: Action) {
     :next_folding => @layout.folding = Scheme.all[(Int(@layout.folding) + 1) % 3]
     :toggle_thin => @layout.makeup = if @layout.makeup is :thin { :full } else { :thin }
     :toggle_even => @layout.makeup = if @layout.makeup is :even { :full } else { :even }
+    :toggle_turn => @layout.turn = Turn.all[1 - Int(@layout.turn)]
     :toggle_plan => @is_in_plan = not @is_in_plan
     :escape => @is_in_plan = false
   }
@@ -535,6 +549,7 @@ test "every key does what the model says, from a blank in a thin or an evened bo
     :next_folding,
     :toggle_thin,
     :toggle_even,
+    :toggle_turn,
     :toggle_plan,
     :escape,
     :first_blank,
@@ -779,4 +794,72 @@ test "the plan of the longest book opens at its end" {
   expect shown.marked.number == 833_333_333_333_334 and shown.below == 0
   expect shown.marked.pages == (9_999_999_999_999_993, 10_000_000_000_000_000)
   expect shown.sizes().last_items(3) == [3, 2, 2]
+}
+
+test "the tumble stays on through every other change of layout" {
+  change = each("p33\r", "f", "n3,1\r", "+", "-", "t", "e")
+  expect state_after("v{change}").layout == Book { ..state_after(change).layout, turn: :tumble }
+}
+
+test "v changes no FRONT, no sheet's pages and no plan, and v again undoes it" (
+  layout: Book,
+  choice: Size,
+) {
+  keys = "g{choice % layout.last_page() + 1}\r"
+  (before, after) = (read_after(keys, layout, roomy), read_after("{keys}v", layout, roomy))
+  expect after.sheet.is_tumbled != before.sheet.is_tumbled
+  expect after.sheet.title == before.sheet.title and after.sheet.front == before.sheet.front
+  expect pages_on(after.sheet.back).sorted() == pages_on(before.sheet.back).sorted()
+  expect screen_after("{keys}ov", layout) == screen_after("{keys}o", layout)
+  expect screen_after("{keys}vv", layout) == screen_after(keys, layout)
+}
+
+// Returns the screen down to the foot of the drawing, as far as the FRONT's right edge.
+fn front_cells(frame: tui.Frame) -> List<List<Char>> {
+  lines = frame.text().lines().map(line => line.char_list())
+  bottom = lines.find_where(line => line.has('┘')) else return []
+  edge = lines[bottom].find('┘') else panic("the corner was just found")
+  lines[..=bottom].map(line => copy line.first_items(edge + 1))
+}
+
+test "v neither moves nor resizes the FRONT, however the steps wrap" {
+  set_time_limit(120s)
+  layout = Book { ..octavos, folding: each(Scheme.all) }
+  rows = each(20, 24, 30)
+  for columns in 30..=90 {
+    size = (columns, rows)
+    expect front_cells(frame_after("v", layout, size)) == front_cells(frame_after("", layout, size))
+  }
+}
+
+test "v tumbles a folio, and brings back the first screen" {
+  folio = Book { pages: 4, folding: :folio, sizes: [1] }
+  sheet = read_after("v", folio).sheet
+  expect sheet.front.summary() == "4↑ 1↑" and sheet.back.summary() == "3↓ 2↓"
+  expect sheet.is_tumbled and sheet.steps[0].starts_with("Turn end over end")
+  expect screen_after("vv", folio) == screen_after("", folio)
+  expect read_after("vv", folio).sheet.back.summary() == "2↑ 3↑"
+}
+
+test "v keeps the sheet and all of its steps in view, and f keeps the tumble" {
+  layout = Book { ..octavos, pages: 150 }
+  screen = read_after("{right}v", layout)
+  expect screen.sheet.title.starts_with("Sheet 2 of 10") and screen.blanks_line is not none
+  expect screen.sheet.back.summary() == "11↓ 22↓ 23↓ 10↓ / 14↑ 19↑ 18↑ 15↑"
+  binder.check_sheet(Book { ..layout, turn: :tumble }, 1, screen.sheet)
+
+  folio = read_after("{right}vf", layout).sheet
+  expect folio.title.starts_with("Sheet 3 of 38")
+  expect folio.front.summary() == "16↑ 9↑" and folio.back.summary() == "15↓ 10↓"
+}
+
+test "v works in the plan, and leaves it open" {
+  layout = Book { ..sixty_eight_folio, makeup: :even }
+  shown = plan_after("o{down}{down}v", layout)
+  expect shown.rows == plan_after("o", layout).rows and shown.rows.size == 5
+  expect shown.marked.number == 3
+
+  sheet = read_after("o{down}{down}vo", layout).sheet
+  expect sheet.title.starts_with("Sheet 9 of 17")
+  expect sheet.front.summary() == "44↑ 33↑" and sheet.back.summary() == "43↓ 34↓"
 }
