@@ -172,6 +172,13 @@ pub fn App.toggle_makeup(edit self, makeup: Makeup) {
 }
 
 pub fn App.toggle_turn(edit self) {
+  claim never panics
+  claim @layout.turn != old @layout.turn and @layout == Book { ..old @layout, turn: @layout.turn }
+
+  // The binder is left looking at the same thing.
+  claim keeps_place(old self, self) and @page == old @page
+  claim @sheet().index == (old self).sheet().index and @is_plan_shown == old @is_plan_shown
+
   turn: Turn = if @layout.turn is :sideways { :tumble } else { :sideways }
   @change_layout(Book { ..@layout, turn })
 }

@@ -265,10 +265,10 @@ pub fn Book.locate(self, page: Int) -> Place {
     (from_back / half, @folding.pages_per_sheet - from_back % half)
   }
 
-  Place {
-    sheet: neighbor.first_in_gathering() + outer_sheets,
-    panel: @folding.panel_of(@turn, own_page),
-  }
+  sheet = neighbor.first_in_gathering() + outer_sheets
+  proof plan_has_the_right_sheets(self, neighbor.gathering, sheet)
+  prove @sheet(sheet).book_page(own_page) == page
+  Place { sheet, panel: @folding.panel_of(@turn, own_page) }
 }
 
 pub fn Book.behind(self, place: Place) -> Place {
@@ -333,6 +333,33 @@ pub proof fn evening_out_adds_no_sheet(book: Book) {
 pub proof fn evened_sizes_are_within_one(book: Book, earlier: Int, later: Int) {
   require book.makeup is :even, 0 <= earlier <= later < book.gathering_count()
   claim 0 <= book.gathering_size(earlier) - book.gathering_size(later) <= 1
+}
+
+pub proof fn turn_changes_no_front(book: Book, turn: Turn, place: Place) {
+  require book.has(place), place.panel.side is :front
+
+  spec turned = Book { ..book, turn }
+  claim turned.has(place) and turned.page_at(place) == book.page_at(place)
+  claim book.folding.head_at(turn, place.panel) == book.folding.head_at(book.turn, place.panel)
+}
+
+pub proof fn turn_changes_no_plan(book: Book, turn: Turn, gathering: Int) {
+  require 0 <= gathering < book.gathering_count()
+
+  spec turned = Book { ..book, turn }
+  claim turned.gathering_count() == book.gathering_count()
+  claim turned.sheet_count() == book.sheet_count() and turned.blank_count() == book.blank_count()
+  claim turned.gathering(gathering) == book.gathering(gathering)
+}
+
+// Each page stays on its sheet, and on the same side of it.
+pub proof fn turn_moves_no_page(book: Book, turn: Turn, page: Int) {
+  require 1 <= page <= book.last_page()
+
+  spec turned = Book { ..book, turn }
+  claim turned.last_page() == book.last_page()
+  claim turned.locate(page).sheet == book.locate(page).sheet
+  claim turned.locate(page).panel.side == book.locate(page).panel.side
 }
 
 // A row of the plan names exactly the sheets that are nested in its gathering.

@@ -24,6 +24,7 @@ data Options {
   nest: Text = "1",           // how many sheets nest in each gathering, as in 4 or 2,3,4
   thin: Bool,                 // leave spare sheets out of the last gathering
   even: Bool,                 // leave them out, and share the others evenly among the gatherings
+  tumble: Bool,               // turn each sheet end over end between its sides, not sideways
 } where not (thin and even), "--thin and --even can't be used together"
 
 Options is cli.Cli {
@@ -31,7 +32,8 @@ Options is cli.Cli {
   folding as "-f --folding",
   nest as "-n --nest SIZES",
   thin as "-t --thin",
-  even as "-e --even"
+  even as "-e --even",
+  tumble as "--tumble"
 }
 
 // What's shown behind the opening question, if the command line gives no page count.
@@ -98,6 +100,7 @@ fn main() -> u8 {
     folding: options.folding,
     sizes,
     makeup: if options.even { :even } else if options.thin { :thin } else { :full },
+    turn: if options.tumble { :tumble } else { :sideways },
   })
 
   if options.pages is none { app.ask(:page_count) }

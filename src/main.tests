@@ -137,6 +137,49 @@ test "s works from the plan, and saves the rows that it shows and then the sheet
   expect reading.read_plan(last_frame())?.rows == saved.plan
 }
 
+test "--tumble starts with the tumble on, and the saved text shows the same" {
+  run_as_written()
+  Env.arguments = ["8", "--folding", "quarto", "--tumble"]
+  Stdin.after(1s, "s")
+  Stdin.after(2s, "q")
+  expect main() == 0
+
+  sheet = last_screen().sheet
+  expect sheet.front.summary() == "5↓ 4↓ / 8↑ 1↑" and sheet.back.summary() == "7↓ 2↓ / 6↑ 3↑"
+  expect reading.read_saved(io.read_text("8pp-quarto-nest1-tumble.txt")).sheets == [sheet]
+}
+
+test "a tumbled octavo shows where its blanks fall" {
+  run_as_written()
+  Env.arguments = ["14", "--folding", "octavo", "--tumble"]
+  Stdin.after(1s, "q")
+  expect main() == 0
+
+  sheet = last_screen().sheet
+  expect sheet.front.summary() == "5↓ 12↓ 9↓ 8↓ / 4↑ 13↑ 16↑ blank 1↑"
+  expect sheet.back.summary() == "3↓ 14↓ 15↓ blank 2↓ / 6↑ 11↑ 10↑ 7↑"
+}
+
+test "each save uses the turn that's chosen" {
+  run_as_written()
+  Env.arguments = ["68", "--folding", "folio", "--nest", "4", "--even"]
+  Stdin.after(1s, "o\x1b[B\x1b[Bvos")
+  Stdin.after(2s, "s")
+  Stdin.after(3s, "vs")
+  Stdin.after(4s, "q")
+  expect main() == 0 and io.list_names(".").size == 3
+
+  layout = Book { pages: 68, folding: :folio, sizes: [4], makeup: :even }
+  tumbled = io.read_text("68pp-folio-nest4-even-tumble.txt")
+  binder.check_saved_text(Book { ..layout, turn: :tumble }, tumbled)
+  expect reading.read_saved(tumbled).sheets.size == 17
+  expect io.read_text("68pp-folio-nest4-even-tumble.2.txt") == tumbled
+
+  sideways = io.read_text("68pp-folio-nest4-even.txt")
+  binder.check_saved_text(layout, sideways)
+  expect reading.read_saved(sideways).sheets[8].back.summary() == "34↑ 43↑"
+}
+
 test "a key that comes right behind s doesn't change what's saved" {
   run_as_written()
   Env.arguments = ["20"]

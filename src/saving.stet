@@ -48,6 +48,7 @@ fn discard(draft: Path) {
 fn file_name(layout: Book, attempt: Int) -> Text {
   sizes: Text = if nesting.only_size(layout.sizes) is some(size) { "nest{size}" } else { "mixed" }
   makeup: Text = if layout.makeup is :full { "" } else { "-{layout.makeup.name}" }
+  turn = if layout.turn is :tumble { "-tumble" } else { "" }
   number: Text = if attempt > 1 { ".{attempt}" } else { "" }
-  "{layout.pages}pp-{layout.folding.name}-{sizes}{makeup}{number}.txt"
+  "{layout.pages}pp-{layout.folding.name}-{sizes}{makeup}{turn}{number}.txt"
 }

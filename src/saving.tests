@@ -19,6 +19,13 @@ test "the file is named after the layout, and is all that's left" {
   expect save(Book { ..quartos, makeup: :even }) == "40pp-quarto-nest2-even.txt"
 }
 
+test "a tumbled book's name ends by saying so" {
+  tumbled = Book { ..quartos, turn: :tumble }
+  expect save(tumbled) == "40pp-quarto-nest2-tumble.txt"
+  expect save(Book { ..tumbled, sizes: [2, 4], makeup: :thin })
+    == "40pp-quarto-mixed-thin-tumble.txt"
+}
+
 test "the name says mixed if the typed sizes differ, even where the book doesn't reach them" {
   expect save(Book { ..quartos, sizes: [2, 2] }) == "40pp-quarto-nest2.txt"
   expect save(Book { ..quartos, sizes: [2, 2, 2, 3] }) == "40pp-quarto-mixed.txt"

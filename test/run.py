@@ -79,6 +79,13 @@ with Session("200000", "--nest", ",".join(map(str, range(50, 0, -1)))) as sessio
     assert session.exit_code("q") == 0
 check_saved("200000pp-octavo-mixed-even.txt", 200000)
 
+# A book as long as those, tumbled. It's a quarto so that its sheets fit the window.
+with Session("200000", "--folding", "quarto", "--nest", "5", "--tumble") as session:
+    session.press("", until="▼")
+    session.press("s", until="Saved in this folder")
+    assert session.exit_code("q") == 0
+check_saved("200000pp-quarto-nest5-tumble.txt", 200000)
+
 # The longest plan opens at once, at either end.
 with Session(str(10**16), "--folding", "folio", "--nest", "3", "--even") as session:
     session.press("", until="Sheet 1 of 2500000000000000")
