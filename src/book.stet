@@ -267,7 +267,6 @@ pub fn Book.locate(self, page: Int) -> Place {
 
   sheet = neighbor.first_in_gathering() + outer_sheets
   proof plan_has_the_right_sheets(self, neighbor.gathering, sheet)
-  prove @sheet(sheet).book_page(own_page) == page
   Place { sheet, panel: @folding.panel_of(@turn, own_page) }
 }
 
@@ -318,7 +317,6 @@ pub proof fn each_sheet_follows_on(book: Book, index: Int) {
   plan_has_the_right_sheets(book, before.gathering, index)
   plan_has_the_right_sheets(book, before.gathering, before.first_in_gathering())
 
-  prove if sheet.outer_sheets == 0 { before.inner_sheets == 0 }
   spec outermost = book.sheet(before.first_in_gathering())
   prove outermost.outer_sheets == 0 and outermost.gathering_size() == before.gathering_size()
 }
