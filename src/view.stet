@@ -24,11 +24,11 @@ const moving_keys = [
 // These keep to one row of a standard terminal, since a second would be taken from the sheet.
 const layout_keys = [
   ("p", "pages"),
-  ("f", "folding"),
-  ("n + -", "nesting"),
+  ("f", "fold"),
+  ("n + -", "nest"),
+  ("v", "tumble"),
   ("t", "thin end"),
-  ("e", "even"),
-  ("v", "turn"),
+  ("e", "even out"),
   ("o", "plan"),
 ]
 

@@ -138,7 +138,7 @@ test "a standard terminal shows a whole sheet, its steps and the keys" {
     "Blanks",
     "quit",
     "e even",
-    "v turn",
+    "v tumble",
     "o plan",
   ].all(word => screen.contains(word))
   expect not screen.contains("…")
