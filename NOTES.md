@@ -25,6 +25,9 @@ None.
   over top, and never has to be spun around first.
 - "Upright" and "upside down" say how a page is drawn. The two pages of a tumbled leaf face opposite
   ways, so g and b give the way of each.
+- The plan looks the same with either turn, so v shows only once it's closed, or in a save.
+- The drawing fills the room that the words leave. The answer to g or b can be four letters longer for
+  a tumbled sheet, and where that takes another row, the sheet has one less.
 - The turn stays as it is through every other change of layout.
 - The last gathering is full until the binder asks for a thin one or evens the book out.
 - Blanks all go after the last page. They're numbered on from it, so that the steps and g can name them.
@@ -43,7 +46,6 @@ None.
   gives way to the marked row. If that row still can't be shown whole, with a word about any others,
   the plan asks for a larger window.
 - In a narrow window, the answer to a question is typed on a row of its own.
-- A tumbled book's name has `-tumble` after any `-thin` or `-even`.
 - If a save's name is taken, the new file gets a number, as in `70pp-quarto-nest2.2.txt`.
 - A save that takes over a second can be stopped by any key. Keys pressed before that are ignored.
 - If the disk fails at the very end of a save, it says "Not saved", though the whole file may be there.

@@ -14,9 +14,23 @@ page count, folio, quarto or octavo, and how many sheets nest in each gathering.
      │     ╎     ╎blank╎     │           │     ╎blank╎     ╎     │
      └───────────────────────┘           └───────────────────────┘
 
-Each arrow points to the head of its page. Dashed lines are folds, numbered in order. The sheet always
-turns over sideways, like a page of a book, and ● is the same corner of the paper on both sides. Below
-the drawing are the steps to turn, fold and nest that sheet.
+Each arrow points to the head of its page. Dashed lines are folds, numbered in order. The sheet turns
+over sideways, like a page of a book, and ● is the same corner of the paper on both sides. Below the
+drawing are the steps to turn, fold and nest that sheet.
+
+If your printer tumbles a sheet, turning it end over end, press v. The BACK is then drawn as it comes
+out, with ● at its bottom left, and the steps fold it from there.
+
+               FRONT                               BACK
+     ●────(3)───(1)───(3)────┐           ┌────(3)───(1)───(3)────┐
+     │     ╎     ╎     ╎     │           │     ╎     ╎blank╎     │
+     │  5  ╎ 12  ╎  9  ╎  8  │           │  3  ╎ 14  ╎ 15  ╎  2  │
+     │  ↓  ╎  ↓  ╎  ↓  ╎  ↓  │ turn end  │  ↓  ╎  ↓  ╎  ↓  ╎  ↓  │
+    (2)╌╌╌╌┼╌╌╌╌╌┼╌╌╌╌╌┼╌╌╌╌╌│ over end  │╌╌╌╌╌┼╌╌╌╌╌┼╌╌╌╌╌┼╌╌╌╌(2)
+     │  ↑  ╎  ↑  ╎  ↑  ╎  ↑  │  ▼  ▼  ▼  │  ↑  ╎  ↑  ╎  ↑  ╎  ↑  │
+     │  4  ╎ 13  ╎ 16  ╎  1  │           │  6  ╎ 11  ╎ 10  ╎  7  │
+     │     ╎     ╎blank╎     │           │     ╎     ╎     ╎     │
+     └───────────────────────┘           ●───────────────────────┘
 
 The plan shows the whole book, with ▶ at the gathering in view. This is 68 pages in folio, nested by 4
 and evened out. The middle is the two pages that face each other where the gathering is sewn.
@@ -37,6 +51,7 @@ It needs a UTF-8 terminal, best at 80 by 24 or larger.
     tmp/main                                # asks for the page count
     tmp/main 70 --folding quarto --nest 2   # add --thin for a thin last gathering, or --even
     tmp/main 100 --nest 2,3,4               # a size for each gathering, and the last repeats
+    tmp/main 70 --tumble                    # each sheet turns end over end
 
 | Key | What it does |
 |-|-|
@@ -48,10 +63,11 @@ It needs a UTF-8 terminal, best at 80 by 24 or larger.
 | f | Change between folio, quarto and octavo |
 | n | Type the number of sheets in a gathering, or up to 50 sizes with commas between them |
 | + - | Step every size by one |
+| v | Switch between the sideways turn and the tumble. It works in the plan too |
 | t | Leave the spare sheets out of the last gathering, or put them back |
 | e | Even out: share just the sheets that are needed among as many gatherings, or go back to your sizes. e and t turn each other off |
 | o | Show the plan in place of the sheet. o or Esc goes back, and so does a jump by g or b |
-| s | Save the plan and every sheet as text in the working folder, as in `70pp-quarto-nest2.txt` or `100pp-quarto-mixed-even.txt` |
+| s | Save the plan and every sheet as text in the working folder, as in `70pp-quarto-nest2.txt` or `100pp-quarto-mixed-even-tumble.txt` |
 | q | Quit |
 
 A save never replaces a file, with one limit. On a disk with neither hard links nor exclusive renames
@@ -59,15 +75,20 @@ it goes ahead, and a file that arrives under the same name at that very moment c
 
 ## What's proved
 
-These hold for every page count, folding and list of sizes, whether full, thin or evened out. Those
-about paper are proved against src/paper.stet, a model of a sheet being turned, folded and nested. It
-takes each scheme's size and folds from the program, and knows nothing of where the pages go.
+These hold for every page count, folding and list of sizes, with either turn, and whether full, thin or
+evened out. Those about paper are proved against src/paper.stet, a model of a sheet being turned,
+folded and nested. It takes each scheme's size and folds from the program, and knows nothing of where
+the pages go.
 
 - The page worked out for each panel is the one that a reader reaches there once the book is folded
   and nested, and its head ends up at the top. Each sheet carries on exactly where the one before it
   leaves off.
 - Every page has exactly one panel. Looking a page up finds that panel, and the other page of its leaf
-  is directly behind it, facing the same way.
+  is directly behind it. Their heads point the same way with the sideways turn, and opposite ways with
+  the tumble.
+- The turn changes no page or head on a FRONT, no number in the plan, and no page's sheet or side.
+  Switching it changes nothing else in the layout, keeps the same sheet in view, and leaves the plan
+  open or closed.
 - Each crease has the number of the fold that bends it, and the two panels chosen as a fold's check do
   meet at that fold.
 - Gatherings take your sizes in order, with the last repeated, and there are no more of them than the
@@ -99,9 +120,10 @@ Stet's library, with the one limit that's given above.
 The drawing, the words, reading a list of sizes, which key does what, and a saved file's name and text.
 
 - A simulated binder reads the drawings, and turns, folds, nests and stacks paper by the exact words,
-  and then reads the book. That's done from the saved text, and from the screen in four sizes of
-  window, and the two have to show the same sheets. The crease numbers, the titles and the line about
-  blanks have to match the paper. Of a book that's too long to bind, single sheets are folded.
+  and then reads the book. That's done with each turn, from the saved text and from the screen in four
+  sizes of window, and the two have to show the same sheets. The crease numbers, the titles and the
+  line about blanks have to match the paper. Of a book that's too long to bind, single sheets are
+  folded.
 - The plan, saved and on the screen, has to match the gatherings that the binder made. For longer
   books it's compared with a model. In cramped windows a row is shown whole or not at all, one is
   marked, and any that are left out are counted.
@@ -110,6 +132,8 @@ The drawing, the words, reading a list of sizes, which key does what, and a save
   and so is the end of a long list.
 - What's said and highlighted about a page agrees with the drawing, for every page of some short books
   and for some pages of the longest.
+- v leaves the plan's screen as it was, and the tumble stays on through other changes of layout. For one
+  book, in windows of many sizes, the FRONT keeps its size and its place.
 - The keys do what a plain model says, in generated sequences.
 - On a simulated disk that fills, fails or loses power, a save never leaves half a layout under its
   name. Files that were there already are kept. A script stops a long save in the built program.
