@@ -75,22 +75,23 @@ it goes ahead, and a file that arrives under the same name at that very moment c
 
 ## What's proved
 
-These hold for every page count, folding and list of sizes, with either turn, and whether full, thin or
-evened out. Those about paper are proved against src/paper.stet, a model of a sheet being turned,
-folded and nested. It takes each scheme's size and folds from the program, and knows nothing of where
-the pages go.
+The proofs cover what the program works out from a layout: its page count, folding, sizes and turn, and
+whether it's full, thin or evened out. They hold for every layout. Those about paper are proved against
+src/paper.stet, a model of a sheet being turned, folded and nested. It takes each scheme's size and
+folds from the program, and knows nothing of where the pages go. A panel is the space for one page on
+one side of a sheet.
 
 - The page worked out for each panel is the one that a reader reaches there once the book is folded
   and nested, and its head ends up at the top. Each sheet carries on exactly where the one before it
   leaves off.
 - Every page has exactly one panel. Looking a page up finds that panel, and the other page of its leaf
   is directly behind it. Their heads point the same way with the sideways turn, and opposite ways with
-  the tumble.
+  the tumble, as each side lies when it's facing up.
 - The turn changes no page or head on a FRONT, no number in the plan, and no page's sheet or side.
-  Switching it changes nothing else in the layout, keeps the same sheet in view, and leaves the plan
-  open or closed.
-- Each crease has the number of the fold that bends it, and the two panels chosen as a fold's check do
-  meet at that fold.
+  Switching it changes nothing else in the layout, stays at the same sheet, and neither opens nor
+  closes the plan.
+- Each crease has the number of the fold that bends it. The two pages chosen to check a fold, as in
+  "3 lands on 2", do meet at that fold.
 - Gatherings take your sizes in order, with the last repeated, and there are no more of them than the
   pages need. Only a thin last gathering or evening out changes a size.
 - Evening out keeps the number of gatherings and never adds a sheet. No two gatherings are then more
@@ -99,25 +100,28 @@ the pages go.
   evened book, the last sheet. Only the pages after yours count as blank, and the sheets found to have
   blanks are exactly those that do.
 - The numbers worked out for a row of the plan are true of its gathering: its sheets, the pages on
-  them, the two that meet inside its innermost sheet, and its blanks. The rows picked for the screen
-  include the gathering in view.
-- Going to a page or to the first blank picks the sheet that it's on, and picks it and the page on
-  its back to highlight. Flipping skips no sheet or gathering, and stops at the ends. A change of
-  layout stays at the same page, if the book still has it.
-- The panel size that's chosen makes the drawing fit its room, and none is chosen only if even the
-  smallest is too large.
+  them, the two that meet inside its innermost sheet, and its blanks. If any rows are picked for the
+  screen, they include the gathering in view.
+- Going to a page or to the first blank picks the sheet that it's on. That page and the one on its back
+  are the two picked to highlight. Flipping skips no sheet or gathering, and stops at the ends. A change
+  of layout stays at the same page, if the book still has it.
+- By the program's own measure of a drawing, the panel size that's chosen fits the room, and none is
+  chosen only if even the smallest is too large.
 - Counting sheets and blanks, working out a row of the plan, looking up a page of the book, moving
-  around and changing the layout never panic.
-- Only a save touches files. It writes and renames only by calls that refuse a name that's taken, and
-  it moves or removes nothing but the draft that it has just made.
+  around and changing the layout never panic (stop with an internal error).
+- Only a save touches files. It writes a draft file and then renames it, both by calls that refuse a
+  name that's taken. It moves or removes nothing but that draft.
 
-The proofs stop at those answers, and say nothing of how they're drawn or worded. They don't rule out
-a panic in the drawing, the wording or the saving. That a taken name is refused is the promise of
-Stet's library, with the one limit that's given above.
+The proofs stop at those answers, and say nothing of how they're drawn or worded. For example, after g
+or b, switching the turn can resize the FRONT, or in a small window hide the steps or the sheet. The
+proofs don't rule out a panic in the drawing, the wording or the saving. That a taken name is refused
+is the promise of Stet's library, with the one limit that's given above.
 
 ## What's only tested
 
-The drawing, the words, reading a list of sizes, which key does what, and a saved file's name and text.
+That you get the layout or the page that you asked for is only tested: reading the command line, a
+typed number or a list of sizes, and which key does what. So are the drawing, the words, fitting them
+whole into the window, and a saved file's name and text.
 
 - A simulated binder reads the drawings, and turns, folds, nests and stacks paper by the exact words,
   and then reads the book. That's done with each turn, from the saved text and from the screen in four
@@ -133,7 +137,8 @@ The drawing, the words, reading a list of sizes, which key does what, and a save
 - What's said and highlighted about a page agrees with the drawing, for every page of some short books
   and for some pages of the longest.
 - v leaves the plan's screen as it was, and the tumble stays on through other changes of layout. For one
-  book, in windows of many sizes, the FRONT keeps its size and its place.
+  book, in windows of many sizes, the FRONT keeps its size and its place while no answer to g or b is
+  shown.
 - The keys do what a plain model says, in generated sequences.
 - On a simulated disk that fills, fails or loses power, a save never leaves half a layout under its
   name. Files that were there already are kept. A script stops a long save in the built program.
