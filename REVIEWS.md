@@ -41,3 +41,51 @@ All of it was done with the built program, on a pseudo-terminal.
 
 Not tried: real paper, a real printer, a disk that can't rename safely, or one that fails at the very
 end of a save.
+
+## 2027-01-06, at c5147b9, a second look
+
+One small bug was found, in answering a question. No wrong page, lost file or panic was seen.
+
+### Bug
+
+1. **In tmux, the number pad's Enter doesn't accept an answer.**
+   - Input: start `tmp/main` in tmux (3.3a), type `70`, and press the number pad's Enter, as
+     `tmux send-keys 70 KPEnter` does.
+   - Right answer: a book of 70 pages, since the screen says "Enter accept". The shell in the same
+     window takes that key as Enter, and the number pad is a natural place to type a page count.
+   - What it did: nothing. "How many pages? 70" stays open, with no complaint, under the book of 16
+     pages. Later keys go into the answer. The questions of p, n and g do the same. The main Enter works.
+   - To see it without tmux, send `70` and a line feed, which is what tmux sends for that key. The main
+     Enter is lost too if `70` and Enter are typed ahead, as during `sleep 1; tmp/main`.
+
+### For the owner to decide
+
+The four questions above are still open.
+
+5. **Should Alt and a letter act as that letter?** With `70` pages, press p, type `120`, and press Alt-f,
+   which moves by a word in a shell. The question closes, the 120 is lost, and the octavo becomes a
+   folio. Alt-b closes it and jumps to the first blank. Some terminals send these for Alt and an arrow.
+6. **Should a short window still say that there are blanks?** `70 -n 4` adds 58. At 80 by 22 its first
+   screen doesn't mention them, since the Blanks line is dropped with the steps. NOTES.md allows that,
+   and b, the plan and the later sheets do show them.
+
+### What was tried
+
+All of it was done with the built program, started from a shell in tmux.
+
+- Function, control, Alt and number pad keys, and editing an answer. Ctrl-Z with fg, bg and a resize,
+  Ctrl-L over another program's output, and the terminal's modes after q.
+- Redirected and closed streams, the program piped into itself, a dumb terminal, the C locale, NO_COLOR,
+  and repeated or mistyped options.
+- The disks that the first review left out, by failing or delaying system calls with strace: no
+  exclusive rename, no hard links either, a full disk, a failed rename, removal or sync, and a key
+  during a slow sync. No file was replaced or cut short. A failure at the very end said "Not saved"
+  and left the whole file, as NOTES.md says. A save whose first 3,000 names were taken took under a second.
+- The sizes, plans, refusals and file names of the eight cases in the earlier ticket, on gatherings.
+- The first sheet of three sideways books against the build from before the tumble, at every width
+  from 36 to 100 and at four heights. Everything above the footer was the same.
+- The plan under a question, a refusal and a save's message, and a sheet with b's answer, in 91 windows
+  from 20 by 4 to 80 by 24. No marked row was cut short, and no sheet was shown without its turn. The
+  question about pages was cut off only in windows of 9 rows or fewer and 45 columns or fewer.
+
+Not tried: real paper, a real printer, a real keyboard, or a real disk of those kinds.
