@@ -1,3 +1,4 @@
+import crc
 import ./binder
 import ./book { Count, Makeup }
 import ./nesting
@@ -76,4 +77,19 @@ test "the plan's columns line up when an early gathering is far thicker than the
   rows = [0, 1, 2].map(index => columns.row(layout.gathering(index)))
   read = reading.read_table(columns.heading(), rows.map(row => row[..]))
   expect read.map(row => row.sheets) == [(1, 124_990), (124_991, 124_999), (125_000, 125_000)]
+}
+
+fn checksum(folding: Scheme, turn: Turn) -> u32 {
+  layouts = Makeup.all.map(makeup => Book { pages: 70, folding, sizes: [1, 3, 2], makeup, turn })
+  crc.crc32(0, layouts.map(layout => text_of(layout)).join(""))
+}
+
+// The screen shares its words with the saved text, which a change to the screen has to leave alone.
+test checksum {
+  :folio, :sideways  => 1769324930
+  :quarto, :sideways => 1652782913
+  :octavo, :sideways => 4258728070
+  :folio, :tumble    => 3644272400
+  :quarto, :tumble   => 1253745789
+  :octavo, :tumble   => 4121499164
 }

@@ -863,3 +863,27 @@ test "v works in the plan, and leaves it open" {
   expect sheet.title.starts_with("Sheet 9 of 17")
   expect sheet.front.summary() == "44↑ 33↑" and sheet.back.summary() == "43↓ 34↓"
 }
+
+// Each height is the least that showed the mark at that width, when this test was written.
+test "no window loses the sheet, its steps or the plan's marked row" {
+  widths = [39, 50, 63, 72, 78, 80]
+  (layout, keys, mark, heights): (Book, Str, Str, List<Int>) = each(
+    (octavos, "", "╎", [21, 21, 19, 18]),
+    (octavos, "", "Nest", [30, 27, 24, 23]),
+    (octavos, "b", "╎", [22, 22, 19, 18]),
+    (octavos, "b", "Nest", [31, 28, 24, 23]),
+    (sixty_eight_folio, "b", "╎", [25, 19, 19, 18, 15, 14]),
+    (sixty_eight_folio, "b", "Nest", [31, 26, 26, 22, 18, 17]),
+    (sixty_eight_folio, "g", "╎", [19, 16, 15, 15, 15, 14]),
+    (sixty_eight_folio, "o", "▶", [9, 7, 6, 6, 6, 6]),
+    (sixty_eight_folio, "ov", "▶", [9, 7, 6, 6, 6, 6]),
+    (sixty_eight_folio, "on", "▶", [12, 9, 8, 8, 8, 8]),
+  )
+
+  // An octavo is too wide for the first two.
+  for at, columns in widths.last_items(heights.size) {
+    for rows in heights[at]..heights[at] + 10 {
+      expect frame_after(keys, layout, (columns, rows)).text().contains(mark)
+    }
+  }
+}
