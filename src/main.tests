@@ -180,6 +180,25 @@ test "each save uses the turn that's chosen" {
   expect reading.read_saved(sideways).sheets[8].back.summary() == "34↑ 43↑"
 }
 
+test "s saves the turn that the plan names" {
+  run_as_written()
+  Env.arguments = ["68", "--folding", "folio", "--nest", "4", "--even"]
+  Stdin.after(1s, "ovs")
+  Stdin.after(2s, " ")
+  Stdin.after(3s, "q")
+  expect main() == 0 and io.list_names(".") == ["68pp-folio-nest4-even-tumble.txt"]
+  expect last_frame().contains("end over end")
+}
+
+test "a plan that fills a standard terminal names the turn, and keeps every row" {
+  run_as_written()
+  Env.arguments = ["272", "--tumble"]
+  Stdin.after(1s, "o")
+  Stdin.after(2s, "q")
+  expect main() == 0
+  expect reading.read_plan(last_frame())?.rows.size == 17 and last_frame().contains("end over end")
+}
+
 test "a key that comes right behind s doesn't change what's saved" {
   run_as_written()
   Env.arguments = ["20"]

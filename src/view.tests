@@ -887,3 +887,15 @@ test "no window loses the sheet, its steps or the plan's marked row" {
     }
   }
 }
+
+fn turns_named(screen: Str) -> List<Turn> {
+  Turn.all.filter(
+    turn => screen.contains(if turn is :tumble { "end over end" } else { "sideways" })
+  )
+}
+
+test "the plan names the turn, and v changes it" {
+  layout = Book { ..sixty_eight_folio, makeup: :even }
+  expect turns_named(screen_after("o", layout)) == [:sideways]
+  expect turns_named(screen_after("ov", layout)) == [:tumble]
+}
