@@ -514,6 +514,7 @@ fn check_actions(actions: [Action]) {
     session.send_keys(action.keys(), uses_alt: false)
     frame = render(edit session, edit state)
     expect (state.layout, state.page) == (model.layout, model.page)
+    expect turns_named(frame.text()) == [model.layout.turn]
 
     if model.is_in_plan {
       check_plan(model.layout, model.sheet(), plan_in(frame))
@@ -898,4 +899,20 @@ test "the plan names the turn, and v changes it" {
   layout = Book { ..sixty_eight_folio, makeup: :even }
   expect turns_named(screen_after("o", layout)) == [:sideways]
   expect turns_named(screen_after("ov", layout)) == [:tumble]
+}
+
+// The narrowest window has just the room for "end over end" between its margins.
+test "any window that shows a plan names the turn, and has the same rows for both" (
+  layout: Book,
+  choice: Size,
+  rows: u8,
+) {
+  keys = "g{choice % layout.last_page() + 1}\ro"
+  for columns in [14, 15, 20, 25, 26, 27, 28, 29, 40, 60, 80, 120] {
+    size = (columns, 5 + rows % 36)
+    screen = frame_after(keys, layout, size).text()
+    shown = reading.read_plan(screen)
+    expect shown is none or turns_named(screen) == [layout.turn]
+    expect reading.read_plan(frame_after("{keys}v", layout, size).text()) == shown
+  }
 }
