@@ -25,7 +25,7 @@ None.
   over top, and never has to be spun around first.
 - "Upright" and "upside down" say how a page is drawn. The two pages of a tumbled leaf face opposite
   ways, so g and b give the way of each.
-- The plan looks the same with either turn, so v shows only once it's closed, or in a save.
+- While the plan is open, the rule under it names the turn, in any window of 14 columns or more.
 - The drawing fills the room that the words leave. The answer to g or b can be four letters longer for
   a tumbled sheet, and where that takes another row, the sheet has one less.
 - The turn stays as it is through every other change of layout.

@@ -42,6 +42,7 @@ and evened out. The middle is the two pages that face each other where the gathe
       3          3     9–11    33–44  38, 39
       4          3     12–14   45–56  50, 51
       5          3     15–17   57–68  62, 63
+    Sheets turn sideways ───────────────────────────
 
 ## Running it
 
@@ -136,7 +137,8 @@ whole into the window, and a saved file's name and text.
   and so is the end of a long list.
 - What's said and highlighted about a page agrees with the drawing, for every page of some short books
   and for some pages of the longest.
-- v leaves the plan's screen as it was, and the tumble stays on through other changes of layout. For one
+- The plan names the turn that's chosen, in windows of many sizes, and has the same rows for both.
+- The tumble stays on through other changes of layout. For one
   book, in windows of many sizes, the FRONT keeps its size and its place while no answer to g or b is
   shown.
 - The keys do what a plain model says, in generated sequences.

@@ -54,6 +54,11 @@ pub fn steps(sheet: Sheet) -> List<List<Run>> {
   lines
 }
 
+pub table turn_name(turn: Turn) -> Str {
+  :sideways => "sideways"
+  :tumble   => "end over end"
+}
+
 pub fn turn_step(turn: Turn) -> List<Run> { labeled("Turn", diagram.turn_style, turning(turn)) }
 
 // Each step is as long for one turn as for the other, so that they leave the drawing the same room.

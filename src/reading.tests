@@ -230,11 +230,16 @@ fn read_sentence(text: Str) -> PlanRow {
 // `above` and `below` count the rows that the screen says it leaves out.
 pub data ShownPlan { totals: Text, rows: List<PlanRow>, marked: PlanRow, above: Int, below: Int }
 
+// In a narrow window, the turn's name can take up the whole rule.
+fn is_plan_rule(line: Str) -> Bool {
+  ["──", "sideways", "end over"].any(part => line.contains(part))
+}
+
 // Returns none if the screen has no part of a row. Otherwise this fails the test unless every row
 // is whole, and just one is marked.
 pub fn read_plan(text: Str) -> ShownPlan? {
   all_lines = text.lines()
-  rule = all_lines.find_last_where(line => line.contains("──")) else all_lines.size
+  rule = all_lines.find_last_where(line => is_plan_rule(line)) else all_lines.size
   top = all_lines.find_where(line => line.contains("Gathering")) else {
     expect not ["▶", "middle", "More"].any(word => text.contains(word))
     return none

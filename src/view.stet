@@ -7,6 +7,7 @@ import ./captions
 import ./diagram
 import ./plan
 import ./plan_view
+import ./scheme { Turn }
 
 const message_style = Style { color: :green, bold: true }
 const warning_style = Style { color: :yellow }
@@ -59,7 +60,7 @@ pub fn show(edit state: App) {
 
     has_help = has_room_for_help(state, columns, all_rows, width)
     ui.column(padding: (margin, 0), () => {
-      ui.separator()
+      if state.is_plan_shown { rule_with_turn(state.layout.turn, width) } else { ui.separator() }
       footer(edit state, width, has_help)
     })
   })
@@ -103,6 +104,16 @@ fn plan_rows(state: App, columns: Size, rows: Size) {
 
   ui.canvas((edit frame) => {
     for row, line in lines { frame.put_row(0, row, line) }
+  })
+}
+
+// The plan has no sheet to show the turn. Naming it in the rule takes no row from the plan.
+fn rule_with_turn(turn: Turn, width: Int) {
+  name = captions.turn_name(turn)
+  phrase = "Sheets turn {name} "
+  ui.row(() => {
+    ui.label(if phrase.size <= width { phrase } else { name }, style: diagram.turn_style)
+    ui.column(width: :fill, () => ui.separator())
   })
 }
 

@@ -802,6 +802,10 @@ test "the tumble stays on through every other change of layout" {
   expect state_after("v{change}").layout == Book { ..state_after(change).layout, turn: :tumble }
 }
 
+fn without_rule(screen: Str) -> Text {
+  screen.lines().filter(line => not line.contains("──")).join("\n")
+}
+
 test "v changes no FRONT, no sheet's pages and no plan, and v again undoes it" (
   layout: Book,
   choice: Size,
@@ -811,7 +815,8 @@ test "v changes no FRONT, no sheet's pages and no plan, and v again undoes it" (
   expect after.sheet.is_tumbled != before.sheet.is_tumbled
   expect after.sheet.title == before.sheet.title and after.sheet.front == before.sheet.front
   expect pages_on(after.sheet.back).sorted() == pages_on(before.sheet.back).sorted()
-  expect screen_after("{keys}ov", layout) == screen_after("{keys}o", layout)
+  expect without_rule(screen_after("{keys}ov", layout))
+    == without_rule(screen_after("{keys}o", layout))
   expect screen_after("{keys}vv", layout) == screen_after(keys, layout)
 }
 
@@ -908,7 +913,7 @@ test "any window that shows a plan names the turn, and has the same rows for bot
   rows: u8,
 ) {
   keys = "g{choice % layout.last_page() + 1}\ro"
-  for columns in [14, 15, 20, 25, 26, 27, 28, 29, 40, 60, 80, 120] {
+  for columns in [14, 15, 22, 23, 24, 26, 27, 28, 40, 60, 80, 120] {
     size = (columns, 5 + rows % 36)
     screen = frame_after(keys, layout, size).text()
     shown = reading.read_plan(screen)
