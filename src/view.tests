@@ -921,3 +921,15 @@ test "any window that shows a plan names the turn, and has the same rows for bot
     expect reading.read_plan(frame_after("{keys}v", layout, size).text()) == shown
   }
 }
+
+test "a short window drops the other steps, and keeps the blanks" {
+  rows = each(18..=22)
+  screen = read_after(each("", "v"), Book { ..octavos, sizes: [4] }, (80, rows))
+  expect screen.sheet.title.starts_with("Sheet 1 of 8")
+    and screen.sheet.steps[0].starts_with("Turn")
+  expect screen.sheet.steps[1..] == ["Make the window larger to see the other steps."]
+  if rows >= 19 {
+    expect screen.blanks_line
+      == "Blanks 58 at the end: pages 71–128, sheets 5–8. Press t for only 10."
+  }
+}
