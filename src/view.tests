@@ -84,13 +84,32 @@ fn check_window(keys: Str, layout: Book, size: (Int, Int), whole: Screen) {
   }
 
   screen = reading.read_screen(text)
-  if screen.blanks_line is none {
+  if not text.contains("Nest") {
     turn_step = if layout.turn is :tumble { binder.tumble_step } else { binder.sideways_step }
     steps: List<Text> = [turn_step, "Make the window larger to see the other steps."]
     expect screen.sheet == reading.ShownSheet { ..whole.sheet, steps }
+    check_blanks_stay(text, screen, whole.blanks_line else panic("there's room for the blanks"))
   } else {
     expect screen == whole
   }
+}
+
+// The Blanks line may lose its hint about t. It may go only if it wouldn't fit in the empty rows
+// and those that the drawing could spare. A row of panels needs three, and one for its edge.
+fn check_blanks_stay(text: Str, screen: Screen, whole_line: Str) {
+  without_hint = whole_line.cut_text(" Press t").0
+  if screen.blanks_line is some(line) {
+    expect line == whole_line or line == without_hint
+    return
+  }
+
+  lines = text.lines()
+  top = lines.find_where(line => line.contains("●")) else panic("there's a sheet")
+  bottom = lines.find_where(line => line.contains("┘")) else panic("there's a sheet")
+  rule = lines.find_last_where(line => line.contains("──")) else panic("there's a footer")
+  spare =
+    lines[..rule].count(line => line.is_blank()) + bottom - top - 4 * screen.sheet.front.rows.size
+  expect spare < tui.wrap([Run { text: without_hint }], lines[rule].count("─")).size
 }
 
 fn whole_width(layout: Book) -> Int {
