@@ -16,7 +16,10 @@ None.
 7. The plan, shown or saved, is true of the gatherings that those sheets make.
 8. Evening out never adds a sheet, and leaves no two gatherings more than one sheet apart.
 9. The choice of turn never changes a FRONT, the plan, or which pages are on a sheet.
-10. With the sideways turn, every sheet is drawn and saved as it was before there was a tumble.
+10. With the sideways turn, every sheet is drawn and saved as it was before there was a tumble, except
+    that a short window may draw it smaller or higher up to keep the Blanks line.
+11. No change to the screen alters a saved file, or takes a sideways sheet, its steps or the plan's
+    marked row from a window that showed it.
 
 ## Other rules that a user would notice
 - The book reads from left to right, with its spine on the left.
@@ -39,7 +42,9 @@ None.
   there are.
 - The title gives the sizes that the gatherings really have, as a range if they differ.
 - Changing the layout keeps the same page in view, or the last page if the book no longer has it.
-- A window that's short of room drops the steps other than the turn, and then the whole sheet.
+- A window that's short of room drops the Fold and Nest steps and says so. Then it drops the hint
+  about t, then the Blanks line, and last the whole sheet. Each goes only if even the smallest drawing
+  leaves no room for it.
 - The plan stays open if g is refused or canceled, or if b finds no blank. Esc closes an open question
   before it closes the plan.
 - Where the plan's table doesn't fit, each row is written out in words, and wraps. The key help

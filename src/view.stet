@@ -76,12 +76,21 @@ fn has_room_for_help(state: App, columns: Size, rows: Size, footer_width: Int) -
 }
 
 // A sheet is drawn whole and with its turn, or not at all, since a cropped one could mislead. The
-// other steps are the first to go when there's little room.
+// other steps are the first to go when there's little room, then the hint about t, then the blanks.
 fn sheet_and_steps(state: App, columns: Size, rows: Size, margin: Size) {
   sheet = state.sheet()
-  all_steps = captions.steps(sheet) + [captions.blanks(state.layout) + thin_end_hint(state.layout)]
-  hint = Run { text: "Make the window larger to see the other steps.", style: warning_style }
-  for steps in [all_steps, [captions.turn_step(sheet.turn), [hint]]] {
+  notice = Run { text: "Make the window larger to see the other steps.", style: warning_style }
+  turn_only: List<List<Run>> = [captions.turn_step(sheet.turn), [notice]]
+  blanks = captions.blanks(state.layout)
+  blanks_and_hint = blanks + thin_end_hint(state.layout)
+  choices = [
+    captions.steps(sheet) + [blanks_and_hint],
+    turn_only + [blanks_and_hint],
+    turn_only + [blanks],
+    turn_only,
+  ]
+
+  for steps in choices {
     lines = steps.flat_map(step => tui.wrap(step, max(1, columns - 2 * margin)))
     room = Size.of(rows - lines.size) else continue
     size = diagram.fit(state.layout, columns, room) else continue
