@@ -952,3 +952,24 @@ test "a short window drops the other steps, and keeps the blanks" {
       == "Blanks 58 at the end: pages 71–128, sheets 5–8. Press t for only 10."
   }
 }
+
+test "v keeps the sheet and its steps while b's answer fills a row" {
+  layout = Book { ..octavos, pages: 150 }
+  rows = each(24, 19)
+  frame = frame_after("bv", layout, (78, rows))
+  expect front_cells(frame) == front_cells(frame_after("b", layout, (78, rows)))
+
+  screen = reading.read_screen(frame.text())
+  expect screen.sheet.title.starts_with("Sheet 10 of 10")
+  if rows == 24 {
+    binder.check_sheet(Book { ..layout, turn: :tumble }, 9, screen.sheet)
+  }
+
+  check_answer(frame, 151)
+}
+
+test "v doesn't shrink the FRONT of a long folio while b's answer is shown" {
+  layout = Book { pages: 1000, folding: :folio, sizes: [4] }
+  expect read_after("bv", layout).sheet.front.summary() == "1002↑ blank 999↑"
+  expect front_cells(frame_after("bv", layout)) == front_cells(frame_after("b", layout))
+}
