@@ -973,3 +973,31 @@ test "v doesn't shrink the FRONT of a long folio while b's answer is shown" {
   expect read_after("bv", layout).sheet.front.summary() == "1002↑ blank 999↑"
   expect front_cells(frame_after("bv", layout)) == front_cells(frame_after("b", layout))
 }
+
+// Returns the FRONT's cells, and the row where each step begins if it's shown.
+fn placement(frame: tui.Frame) -> (List<List<Char>>, List<Int?>) {
+  lines = frame.text().lines()
+  labels = ["Turn", "Fold", "(1) ", "(2) ", "(3) ", "Nest", "Blanks", "Make the window"]
+  var rows = List<Int?>()
+  for label in labels {
+    rows.push(lines.find_where(line => line.trim().starts_with(label)))
+  }
+
+  (front_cells(frame), rows)
+}
+
+test "in any window, both turns put the FRONT and each step in the same place" (
+  layout: Book,
+  choice: Size,
+  rows: u8,
+) {
+  set_time_limit(120s)
+  var state = state_after("g{choice % layout.last_page() + 1}\r{each("", "b", right)}", layout)
+  narrowest = whole_width(layout)
+  for columns in narrowest..=max(narrowest, 81) {
+    var session = ui.Session.new((columns, 14 + rows % 24))
+    before = placement(render(edit session, edit state))
+    session.send_keys("v")
+    expect placement(render(edit session, edit state)) == before
+  }
+}
