@@ -15,7 +15,9 @@ None.
    of mine. README.md gives the one limit, on a disk that can't rename safely.
 7. The plan, shown or saved, is true of the gatherings that those sheets make.
 8. Evening out never adds a sheet, and leaves no two gatherings more than one sheet apart.
-9. The choice of turn never changes a FRONT, the plan, or which pages are on a sheet.
+9. The choice of turn never changes a FRONT, the plan's rows and totals, or which pages are on a sheet.
+   Nor does it change how large the FRONT is, where it is, or whether I see the sheet and its steps,
+   except while a save's message is shown.
 10. With the sideways turn, every sheet is drawn and saved as it was before there was a tumble, except
     that a short window may draw it smaller or higher up to keep the Blanks line.
 11. No change to the screen alters a saved file, or takes a sideways sheet, its steps or the plan's
@@ -29,8 +31,8 @@ None.
 - "Upright" and "upside down" say how a page is drawn. The two pages of a tumbled leaf face opposite
   ways, so g and b give the way of each.
 - While the plan is open, the rule under it names the turn, in any window of 14 columns or more.
-- The drawing fills the room that the words leave. The answer to g or b can be four letters longer for
-  a tumbled sheet, and where that takes another row, the sheet has one less.
+- The drawing fills the room that the words leave. Where the answer to g or b is a row shorter for one
+  turn, an empty row makes up for it.
 - The turn stays as it is through every other change of layout.
 - The last gathering is full until the binder asks for a thin one or evens the book out.
 - Blanks all go after the last page. They're numbered on from it, so that the steps and g can name them.

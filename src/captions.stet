@@ -110,16 +110,18 @@ pub fn blanks(layout: Book) -> List<Run> {
   labeled("Blanks", diagram.blank_style, "{layout.blank_count()} at the end: {pages}, {sheets}.")
 }
 
-// Says where a page is on its sheet, and what's on its back.
+// Says where a page is on its sheet, and what's on its back. Where the two face opposite ways
+// there's more to say, so "Page" is left out. That answer then needs no more rows than the other
+// turn's.
 pub fn page_answer(layout: Book, page: Int) -> Text {
   place = layout.locate(page)
   behind = layout.behind(place)
   head = layout.folding.head_at(layout.turn, place.panel)
   other_head = layout.folding.head_at(layout.turn, behind.panel)
   other = page_name(layout, layout.page_at(behind))
-  start = "Page {page_name(layout, page)} is on the {place.panel.side.name.upper_ascii()}"
+  start = "{page_name(layout, page)} is on the {place.panel.side.name.upper_ascii()}"
   if head == other_head {
-    "{start}, backed by {other}. Both are {facing(head)}."
+    "Page {start}, backed by {other}. Both are {facing(head)}."
   } else {
     "{start}, {facing(head)}, backed by {other}, {facing(other_head)}."
   }

@@ -138,6 +138,7 @@ fn footer(edit state: App, width: Int, has_help: Bool) {
 
   message = status(state)
   if message.text.is_empty() { ui.label("") } else { ui.styled_text([message]) }
+  for _ in 0..status_padding(state, width) { ui.label("") }
   if has_help {
     ui.styled_text(key_help(moving_keys))
     ui.styled_text(key_help(layout_keys))
@@ -145,6 +146,15 @@ fn footer(edit state: App, width: Int, has_help: Bool) {
 
   handle_keys(edit state)
 }
+
+// Empty rows make the status as tall as it is with the other turn, so that v never moves the sheet.
+fn status_padding(state: App, width: Int) -> Int {
+  var turned = copy state
+  turned.toggle_turn()
+  max(0, status_height(turned, width) - status_height(state, width))
+}
+
+fn status_height(state: App, width: Int) -> Int { tui.wrap([status(state)], max(1, width)).size }
 
 fn status(state: App) -> Run {
   match state.save_outcome {

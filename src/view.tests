@@ -244,13 +244,14 @@ fn check_answer(frame: tui.Frame, number: Int) {
   screen = reading.read_screen(frame.text())
   (side, page, behind) = binder.find_leaf(screen.sheet, number)
   expect (page.is_upright == behind.is_upright) == not screen.sheet.is_tumbled
-  ending = if screen.sheet.is_tumbled {
-    "{facing(page)}, backed by {name_of(behind)}, {facing(behind)}."
+  start = "{name_of(page)} is on the {side}"
+  answer = if screen.sheet.is_tumbled {
+    "{start}, {facing(page)}, backed by {name_of(behind)}, {facing(behind)}."
   } else {
-    "backed by {name_of(behind)}. Both are {facing(page)}."
+    "Page {start}, backed by {name_of(behind)}. Both are {facing(page)}."
   }
 
-  expect screen.footer.starts_with("Page {name_of(page)} is on the {side}, {ending}")
+  expect screen.footer.starts_with(answer)
 
   highlighted = frame.runs().flat_map(row => row.filter(run => run.style.reverse))
   expect highlighted.filter_map(run => run.text.trim().to_int()).sorted()
@@ -965,7 +966,9 @@ test "v keeps the sheet and its steps while b's answer fills a row" {
     binder.check_sheet(Book { ..layout, turn: :tumble }, 9, screen.sheet)
   }
 
-  check_answer(frame, 151)
+  expect screen.footer.starts_with(
+    "151 (blank) is on the BACK, upside down, backed by 152 (blank), upright."
+  )
 }
 
 test "v doesn't shrink the FRONT of a long folio while b's answer is shown" {
