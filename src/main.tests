@@ -107,6 +107,13 @@ fn last_frame() -> Text {
 
 fn last_screen() -> reading.Screen { reading.read_screen(last_frame()) }
 
+test "a line feed accepts the page count, even if it was typed before the program started" {
+  run_as_written()
+  if each(false, true) { Stdin.input = copy "70\n".bytes } else { Stdin.after(1s, "70\n") }
+  Stdin.after(2s, "\x03")
+  expect main() == 130 and last_screen().sheet.title.starts_with("Sheet 1 of 5")
+}
+
 test "the file binds into the book that the keys chose, and has the sheet that the terminal shows" {
   run_as_written()
   Stdin.after(1s, "35\rffn3\rt")

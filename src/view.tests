@@ -365,6 +365,15 @@ test "a bad answer is refused with a reason, and the question stays open" {
   expect screen_after("g0\r96\r").contains("Page 96 (blank)")
 }
 
+test "a line feed ends an answer to g, n or p" {
+  layout = Book { ..octavos, sizes: [1] }
+  found = read_after("g21\n", layout)
+  expect found.sheet.title.starts_with("Sheet 2 of 5")
+  expect found.footer.starts_with("Page 21 is on the FRONT, backed by 22.")
+  expect screen_after("g21\nn2\n", layout).contains("Sheet 2 of 6")
+  expect read_after("p0\n", layout).footer.starts_with("How many pages? Type a whole number")
+}
+
 test "the largest book can be flipped through" {
   keys = "p{book.max_count}\rn{book.max_count - each(0, 1)}\r++{end}{down}g{book.max_count}\r"
   screen = frame_after(keys, Book { ..octavos, folding: each(Scheme.all) }, (200, 40)).text()

@@ -12,9 +12,12 @@ import termios
 
 
 class Session:
-    def __init__(self, *arguments):
+    def __init__(self, *arguments, typed_ahead=""):
         self.keyboard, terminal = pty.openpty()
         fcntl.ioctl(terminal, termios.TIOCSWINSZ, struct.pack("4H", 24, 80, 0, 0))
+        os.write(self.keyboard, typed_ahead.encode())
+        if typed_ahead:
+            self.press("", until="\n")  # The echo shows that the terminal has taken the line.
         command = [os.environ["PROGRAM"], *arguments]
         self.program = subprocess.Popen(command, stdin=terminal, stdout=terminal)
         os.close(terminal)
@@ -63,6 +66,11 @@ with Session() as session:
     session.press("s", until="Saved in this folder")
     assert session.exit_code("q") == 0
 check_saved("70pp-octavo-nest2.txt", 96)
+
+# An Enter that's typed before the program starts has been turned into a line feed.
+with Session(typed_ahead="70\r") as session:
+    session.press("", until="Sheet 1 of 5")
+    assert session.exit_code("q") == 0
 
 # A book far longer than any that's been bound.
 with Session("200000", "--nest", "5") as session:
