@@ -374,6 +374,15 @@ test "a line feed ends an answer to g, n or p" {
   expect read_after("p0\n", layout).footer.starts_with("How many pages? Type a whole number")
 }
 
+test "Enter does the same, however the terminal sends it" {
+  enter = each("\n", "\x1bOM")
+  place = "{each("", "o")}{each("", "p", "n", "g")}"
+  for answer in ["", "7", "0", "2,3", "999", "12{left}", "0\r5"] {
+    keys = "{place}{answer}\r"
+    expect screen_after(keys.replace("\r", enter)) == screen_after(keys)
+  }
+}
+
 test "the largest book can be flipped through" {
   keys = "p{book.max_count}\rn{book.max_count - each(0, 1)}\r++{end}{down}g{book.max_count}\r"
   screen = frame_after(keys, Book { ..octavos, folding: each(Scheme.all) }, (200, 40)).text()
