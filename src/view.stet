@@ -195,7 +195,9 @@ fn question_rows(edit prompt: Prompt, width: Int) -> Bool {
   }
 
   ui.styled_text(key_help([("Enter", "accept"), ("Esc", "cancel")]))
-  is_submitted
+
+  // A line feed reads as Ctrl-J. It's how Enter arrives from tmux's number pad, or if typed ahead.
+  ui.is_pressed(:char('j'), mods: :ctrl) or is_submitted
 }
 
 fn thin_end_hint(layout: Book) -> List<Run> {
