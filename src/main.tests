@@ -114,6 +114,34 @@ test "a line feed accepts the page count, even if it was typed before the progra
   expect main() == 130 and last_screen().sheet.title.starts_with("Sheet 1 of 5")
 }
 
+// Types each burst a fifth of a second after the one before, and returns the screen that they
+// leave.
+fn frame_after(bursts: [Str]) -> Text {
+  Stdout.out = ""
+  for at, keys in bursts { Stdin.after(1s + 200ms * at, keys) }
+  Stdin.after(2s + 200ms * bursts.size, "\x03")
+  expect main() == 130
+  last_frame()
+}
+
+test "Alt-f, Alt-b and Alt-q lose no answer and change no book" {
+  run_as_written()
+  Env.arguments = ["70"]
+  typing = "p120\x1bf\x1bb\x1bq"
+  expect reading.read_footer(frame_after([typing])).starts_with("How many pages? 120 Enter")
+
+  accepted = frame_after([typing, "\r"])
+  expect accepted.contains("120 pages · octavo") and accepted.contains("Sheet 1 of 8")
+  expect frame_after([typing, "\r", "\x1bf", "\x1bv", "\x1bq"]) == accepted
+}
+
+test "Esc, and a letter a moment later, are two keys" {
+  run_as_written()
+  Env.arguments = ["70"]
+  screen = frame_after(["p120\x1b", "f"])
+  expect screen.contains("70 pages · folio") and screen.contains("Sheet 1 of 18")
+}
+
 test "the file binds into the book that the keys chose, and has the sheet that the terminal shows" {
   run_as_written()
   Stdin.after(1s, "35\rffn3\rt")
