@@ -135,6 +135,17 @@ test "Alt-f, Alt-b and Alt-q lose no answer and change no book" {
   expect frame_after([typing, "\r", "\x1bf", "\x1bv", "\x1bq"]) == accepted
 }
 
+test "Alt and any letter leaves the sheet, the plan or a question as it was" {
+  run_as_written()
+  Env.arguments = ["70", "--nest", "2"]
+  keys = each("g21\r", "o", "p120", "n3,4", "g21", "op120")
+  before = frame_after([keys])
+  alphabet = "abcdefghijklmnopqrstuvwxyz"
+  for letter in "{alphabet}{alphabet.upper_ascii()}é".chars {
+    expect frame_after([keys, "\x1b{letter}"]) == before
+  }
+}
+
 test "Esc, and a letter a moment later, are two keys" {
   run_as_written()
   Env.arguments = ["70"]
