@@ -53,6 +53,7 @@ None.
   gives way to the marked row. If that row still can't be shown whole, with a word about any others,
   the plan asks for a larger window.
 - A line feed acts as Enter at every question, so Ctrl-J does too.
+- Alt with a digit, a sign, an arrow or Enter isn't Esc or that key either. Two quick Escs are two Escs.
 - In a narrow window, the answer to a question is typed on a row of its own.
 - If a save's name is taken, the new file gets a number, as in `70pp-quarto-nest2.2.txt`.
 - A save that takes over a second can be stopped by any key. Keys pressed before that are ignored.

@@ -71,6 +71,10 @@ It needs a UTF-8 terminal, best at 80 by 24 or larger.
 | s | Save the plan and every sheet as text in the working folder, as in `70pp-quarto-nest2.txt` or `100pp-quarto-mixed-even-tumble.txt` |
 | q | Quit |
 
+In an answer, Alt-b and Alt-f move by a word and Alt-d deletes one. Otherwise Alt and a letter does
+nothing. A terminal sends it just as it sends Esc and then that letter, so an Esc that a letter follows
+within a twentieth of a second is taken as Alt, and neither key has its own effect.
+
 A save never replaces a file, with one limit. On a disk with neither hard links nor exclusive renames
 it goes ahead, and a file that arrives under the same name at that very moment could be replaced.
 

@@ -43,7 +43,7 @@ const sample_pages = 16
 const time_to_stop = 5s
 
 // Without the mouse, the terminal still lets the binder select and copy text.
-const screen_options = ui.Options { uses_mouse: false, uses_alt: false }
+const screen_options = ui.Options { uses_mouse: false }
 
 // A save that takes longer than this can be stopped.
 const patience = 1s

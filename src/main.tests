@@ -144,6 +144,10 @@ test "Alt and any letter leaves the sheet, the plan or a question as it was" {
   for letter in "{alphabet}{alphabet.upper_ascii()}é".chars {
     expect frame_after([keys, "\x1b{letter}"]) == before
   }
+
+  for other in ["5", "+", "-", " ", "\r", "\n", "\x1b[C"] {
+    expect frame_after([keys, "\x1b{other}"]) == before
+  }
 }
 
 test "Esc, and a letter a moment later, are two keys" {

@@ -22,7 +22,7 @@ fn render(edit session: ui.Session, edit state: App) -> tui.Frame {
 
 fn frame_after(keys: Str, layout: Book = octavos, size: (Int, Int) = (80, 24)) -> tui.Frame {
   var state = App.new(layout), session = ui.Session.new(size)
-  session.send_keys(keys, uses_alt: false)
+  session.send_keys(keys)
   render(edit session, edit state)
 }
 
@@ -305,7 +305,7 @@ test "the page count and the nesting can be typed" {
 
 fn state_after(keys: Str, layout: Book = octavos) -> App {
   var state = App.new(layout), session = ui.Session.new((80, 24))
-  session.send_keys(keys, uses_alt: false)
+  session.send_keys(keys)
   _ = render(edit session, edit state)
   state
 }
@@ -549,7 +549,7 @@ fn check_actions(actions: [Action]) {
   var state = App.new(octavos), session = ui.Session.new((100, 30))
   for action in actions {
     model.act(action)
-    session.send_keys(action.keys(), uses_alt: false)
+    session.send_keys(action.keys())
     frame = render(edit session, edit state)
     expect (state.layout, state.page) == (model.layout, model.page)
     expect turns_named(frame.text()) == [model.layout.turn]
