@@ -56,7 +56,8 @@ None.
 - Alt with a digit, a sign, an arrow or Enter isn't Esc or that key either. Two quick Escs are two Escs.
 - In a narrow window, the answer to a question is typed on a row of its own.
 - If a save's name is taken, the new file gets a number, as in `70pp-quarto-nest2.2.txt`.
-- A save that takes over a second can be stopped by any key. Keys pressed before that are ignored.
+- A save starts without asking, however large. If it takes over a second, it offers to stop at any key.
+- Keys pressed during a save are ignored until it makes that offer, even if it's a quick one.
 - If the disk fails at the very end of a save, it says "Not saved", though the whole file may be there.
 - A save that's killed outright may leave a hidden `.foldsheet-….part` file, which can be deleted.
 - The exit code is 0 after q, 130 after Ctrl-C, 1 with no terminal and 2 for a bad command line.

@@ -117,10 +117,9 @@ one side of a sheet.
 - Only a save touches files. It writes a draft file and then renames it, both by calls that refuse a
   name that's taken. It moves or removes nothing but that draft.
 
-The proofs stop at those answers, and say nothing of how they're drawn or worded. For example, after g
-or b, switching the turn can resize the FRONT, or in a small window hide the steps or the sheet. The
-proofs don't rule out a panic in the drawing, the wording or the saving. That a taken name is refused
-is the promise of Stet's library, with the one limit that's given above.
+The proofs stop at those answers, and say nothing of how they're drawn or worded. They don't rule out
+a panic in the drawing, the wording or the saving. That a taken name is refused is the promise of
+Stet's library, with the one limit that's given above.
 
 ## What's only tested
 
@@ -139,13 +138,16 @@ whole into the window, and a saved file's name and text.
 - In windows of many other sizes, a sheet is shown whole, with its turn and the same pages, or not at
   all. With 24 rows and at least 24 columns, a question and the number being typed are shown whole,
   and so is the end of a long list.
+- A sheet is shown without the Blanks line only where even the smallest drawing leaves no room for it.
+- For a few books, the saved text and the smallest windows that show a sheet, its steps or the plan's
+  marked row are held to recorded values.
 - What's said and highlighted about a page agrees with the drawing, for every page of some short books
   and for some pages of the longest.
 - The plan names the turn that's chosen, in windows of many sizes, and has the same rows for both.
-- The tumble stays on through other changes of layout. For one
-  book, in windows of many sizes, the FRONT keeps its size and its place while no answer to g or b is
-  shown.
-- The keys do what a plain model says, in generated sequences.
+- For generated books in windows of many sizes, v leaves the FRONT and each step where they were, with
+  or without an answer to g or b. The tumble stays on through other changes of layout.
+- The keys do what a plain model says, in generated sequences. A line feed acts as Enter at every
+  question, and Alt and a letter never acts as Esc or as that letter.
 - On a simulated disk that fills, fails or loses power, a save never leaves half a layout under its
   name. Files that were there already are kept. A script stops a long save in the built program.
 - On a simulated slow disk, a key stops a save only once the screen has offered that.

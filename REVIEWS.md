@@ -1,5 +1,8 @@
 # Reviews
 
+The owner has since answered all six questions below. 3 and 4 stay as they are. The other four, and the
+bug with the number pad's Enter, are fixed.
+
 ## 2027-01-06, at c6c5d4c, after the tumble
 
 No bug was found.
