@@ -111,8 +111,8 @@ pub fn blanks(layout: Book) -> List<Run> {
 }
 
 // Says where a page is on its sheet, and what's on its back. Where the two face opposite ways
-// there's more to say, so "Page" is left out. That answer then needs no more rows than the other
-// turn's.
+// there's more to say, so "Page" is left out. In a window that's wide enough for the sheet, that
+// answer then needs no more rows than the other turn's.
 pub fn page_answer(layout: Book, page: Int) -> Text {
   place = layout.locate(page)
   behind = layout.behind(place)
