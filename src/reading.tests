@@ -1,5 +1,7 @@
 // Reads a sheet's drawing and its steps off the screen or the saved text, for the tests. It goes by
 // the lines and marks alone, so the drawing can be of any size and in any position.
+import extra/tui { Frame }
+import ./scheme { Turn }
 
 pub data Page { number: Int, is_upright: Bool, is_blank: Bool }
 
@@ -8,6 +10,8 @@ pub data Crease { fold: Int, between: (Int, Int) }
 
 // One side of a sheet. Its rows run from the top, and each row from the left.
 pub data SideDrawing { rows: List<List<Page>>, creases: List<Crease> }
+
+pub fn SideDrawing.pages(self) -> List<Int> { @rows.flat_map(row => row.map(page => page.number)) }
 
 // Writes out the rows, as in "5↓ 4↓ / 8↑ blank 1↑".
 pub fn SideDrawing.summary(self) -> Text {
@@ -230,6 +234,8 @@ fn read_sentence(text: Str) -> PlanRow {
 // `above` and `below` count the rows that the screen says it leaves out.
 pub data ShownPlan { totals: Text, rows: List<PlanRow>, marked: PlanRow, above: Int, below: Int }
 
+pub fn ShownPlan.sizes(self) -> List<Int> { @rows.map(row => row.size) }
+
 // In a narrow window, the turn's name can take up the whole rule.
 fn is_plan_rule(line: Str) -> Bool {
   ["──", "sideways", "end over"].any(part => line.contains(part))
@@ -275,6 +281,8 @@ pub fn read_plan(text: Str) -> ShownPlan? {
   ShownPlan { totals, rows, marked: rows[marked], above, below }
 }
 
+pub fn plan_in(text: Str) -> ShownPlan { read_plan(text) else panic("there's no plan in\n{text}") }
+
 pub data SavedText {
   title: Text,
   blanks_line: Text,
@@ -314,4 +322,15 @@ pub fn read_screen(text: Str) -> Screen {
   blanks_line = if has_blanks_line { sheet.steps.pop() } else { none }
   heading = unwrapped(lines)
   Screen { title: heading.cut_text(" Sheet ").0, sheet, blanks_line, footer: read_footer(text) }
+}
+
+pub fn highlighted_pages(frame: Frame) -> List<Int> {
+  highlighted = frame.runs().flat_map(row => row.filter(run => run.style.reverse))
+  highlighted.filter_map(run => run.text.trim().to_int())
+}
+
+pub fn turns_named(screen: Str) -> List<Turn> {
+  Turn.all.filter(
+    turn => screen.contains(if turn is :tumble { "end over end" } else { "sideways" })
+  )
 }

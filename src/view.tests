@@ -1,45 +1,23 @@
-// A Session runs the view with no terminal.
 import ./bench
 import ./binder
 import ./book { Makeup }
+import ./driver {
+  Window, frame_after, plan_after, read_after, screen_after, state_after, up, down, left, right,
+  home, end, octavos, roomy, sixty_eight_folio,
+}
 import ./nesting
-import ./reading { PlanRow, Screen, ShownPlan }
+import ./reading { PlanRow, Screen, ShownPlan, turns_named }
 import ./scheme { Scheme, Turn }
 import ./wanted
 
-const up = "\x1b[A"
-const down = "\x1b[B"
-const right = "\x1b[C"
-const left = "\x1b[D"
-const home = "\x1b[H"
-const end = "\x1b[F"
-
-const octavos = Book { pages: 70, folding: :octavo, sizes: [2] }
-
-fn render(edit session: ui.Session, edit state: App) -> tui.Frame {
-  session.render((edit provider) => with ui.View = edit provider { show(edit state) })
-}
-
-fn frame_after(keys: Str, layout: Book = octavos, size: (Int, Int) = (80, 24)) -> tui.Frame {
-  var state = App.new(layout), session = ui.Session.new(size)
-  session.send_keys(keys)
-  render(edit session, edit state)
-}
-
-fn screen_after(keys: Str, layout: Book = octavos) -> Text { frame_after(keys, layout).text() }
-
-fn read_after(keys: Str, layout: Book, size: (Int, Int) = (80, 24)) -> Screen {
-  reading.read_screen(frame_after(keys, layout, size).text())
-}
-
 // Returns the screen for each sheet, flipping to the right until nothing changes.
 fn flip_through(layout: Book, size: (Int, Int)) -> List<Screen> {
-  var state = App.new(layout), session = ui.Session.new(size), screens = List<Screen>()
+  var window = Window.new(layout, size), screens = List<Screen>()
   loop {
-    screen = reading.read_screen(render(edit session, edit state).text())
+    screen = reading.read_screen(window.frame().text())
     if screens.last() == screen { return screens }
     screens.push(screen)
-    session.send_keys(right)
+    window.session.send_keys(right)
   }
 }
 
@@ -72,8 +50,6 @@ test "a book that's bound from the screen reads in order, and the saved text has
     check_screens(Book { pages, folding, sizes, makeup, turn }, size)
   }
 }
-
-const roomy = (240, 75)
 
 // A window may drop every step but the turn, or the whole sheet, but only if it says so.
 fn check_window(keys: Str, layout: Book, size: (Int, Int), whole: Screen) {
@@ -227,8 +203,7 @@ test "a window that's too small says so" {
 test "which page is on the back of page five, and is it upside down?" {
   frame = frame_after("g5\r")
   expect frame.text().contains("Page 5 is on the FRONT, backed by 6. Both are upside down.")
-  highlighted = frame.runs().flat_map(row => row.filter(run => run.style.reverse))
-  expect highlighted.filter_map(run => run.text.trim().to_int()) == [5, 6]
+  expect reading.highlighted_pages(frame) == [5, 6]
 }
 
 fn name_of(page: reading.Page) -> Text {
@@ -253,9 +228,7 @@ fn check_answer(frame: tui.Frame, number: Int) {
 
   expect screen.footer.starts_with(answer)
 
-  highlighted = frame.runs().flat_map(row => row.filter(run => run.style.reverse))
-  expect highlighted.filter_map(run => run.text.trim().to_int()).sorted()
-    == [page.number, behind.number].sorted()
+  expect reading.highlighted_pages(frame).sorted() == [page.number, behind.number].sorted()
 }
 
 test "going to each page of a book tells truly where it is and what's on its back" {
@@ -301,13 +274,6 @@ test "b goes to the first blank, if there is one" {
 
 test "the page count and the nesting can be typed" {
   expect screen_after("p 120 \rn5\r").contains("120 pages · octavo · 5 sheets to a gathering")
-}
-
-fn state_after(keys: Str, layout: Book = octavos) -> App {
-  var state = App.new(layout), session = ui.Session.new((80, 24))
-  session.send_keys(keys)
-  _ = render(edit session, edit state)
-  state
 }
 
 fn list_of(count: Int) -> Text { List.filled_by(count, at => "{at + 101}").join(",") }
@@ -546,16 +512,15 @@ fn Model.act(edit self, action: Action) {
 
 fn check_actions(actions: [Action]) {
   var model = Model { layout: octavos }
-  var state = App.new(octavos), session = ui.Session.new((100, 30))
+  var window = Window.new(octavos, (100, 30))
   for action in actions {
     model.act(action)
-    session.send_keys(action.keys())
-    frame = render(edit session, edit state)
-    expect (state.layout, state.page) == (model.layout, model.page)
+    frame = window.press(action.keys())
+    expect (window.state.layout, window.state.page) == (model.layout, model.page)
     expect turns_named(frame.text()) == [model.layout.turn]
 
     if model.is_in_plan {
-      check_plan(model.layout, model.sheet(), plan_in(frame))
+      check_plan(model.layout, model.sheet(), reading.plan_in(frame.text()))
       continue
     }
 
@@ -606,11 +571,10 @@ test "every key does what the model says, from a blank in a thin or an evened bo
 }
 
 test "a save's outcome is shown until the next key" {
-  var state = App.new(octavos), session = ui.Session.new((80, 24))
-  state.save_outcome = :failed("the disk is full")
-  expect render(edit session, edit state).text().contains("Not saved: the disk is full")
-  session.send_keys(right)
-  screen = render(edit session, edit state).text()
+  var window = Window.new(octavos)
+  window.state.save_outcome = :failed("the disk is full")
+  expect window.frame().text().contains("Not saved: the disk is full")
+  screen = window.press(right).text()
   expect screen.contains("Sheet 2 of 6") and not screen.contains("Not saved")
 }
 
@@ -654,14 +618,6 @@ test "a standard terminal has room for everything about any page of a long book"
   makeup = each("", "t", "e", "n{list_of(50)}\r")
   screen = screen_after("{makeup}{each("b", "g9000\r", "g5\r", end)}", layout)
   expect screen.contains("Nest") and screen.contains("Blanks") and not screen.contains("…")
-}
-
-fn plan_in(frame: tui.Frame) -> ShownPlan {
-  reading.read_plan(frame.text()) else panic("there's no plan in\n{frame.text()}")
-}
-
-fn plan_after(keys: Str, layout: Book, size: (Int, Int) = (80, 24)) -> ShownPlan {
-  plan_in(frame_after(keys, layout, size))
 }
 
 // The rows have to be true and have no gaps, and the rest of the book has to be accounted for.
@@ -749,14 +705,6 @@ test "the plan stays open until a jump is made, and Esc closes a question first"
   expect screen_after("o{right}").contains("o or Esc goes back to sheet 2.")
 }
 
-fn ShownPlan.sizes(self) -> List<Int> { @rows.map(row => row.size) }
-
-fn pages_on(side: reading.SideDrawing) -> List<Int> {
-  side.rows.flat_map(row => row.map(page => page.number))
-}
-
-const sixty_eight_folio = Book { pages: 68, folding: :folio, sizes: [4] }
-
 test "68 pages in folio even out with no blanks and no lone sheet" {
   shown = plan_after("eo", sixty_eight_folio)
   expect shown.totals == "Plan: 5 gatherings · 17 sheets · no blanks" and shown.marked.number == 1
@@ -770,7 +718,7 @@ test "68 pages in folio even out with no blanks and no lone sheet" {
 
   sheet = read_after("eo{down}{down}o", sixty_eight_folio).sheet
   expect sheet.title.starts_with("Sheet 9 of 17")
-  expect pages_on(sheet.front) == [44, 33] and pages_on(sheet.back) == [34, 43]
+  expect sheet.front.pages() == [44, 33] and sheet.back.pages() == [34, 43]
 }
 
 test "evening out stays on when the page count changes, until t replaces it" {
@@ -852,7 +800,7 @@ test "v changes no FRONT, no sheet's pages and no plan, and v again undoes it" (
   (before, after) = (read_after(keys, layout, roomy), read_after("{keys}v", layout, roomy))
   expect after.sheet.is_tumbled != before.sheet.is_tumbled
   expect after.sheet.title == before.sheet.title and after.sheet.front == before.sheet.front
-  expect pages_on(after.sheet.back).sorted() == pages_on(before.sheet.back).sorted()
+  expect after.sheet.back.pages().sorted() == before.sheet.back.pages().sorted()
   expect without_rule(screen_after("{keys}ov", layout))
     == without_rule(screen_after("{keys}o", layout))
   expect screen_after("{keys}vv", layout) == screen_after(keys, layout)
@@ -932,12 +880,6 @@ test "no window loses the sheet, its steps or the plan's marked row" {
   }
 }
 
-fn turns_named(screen: Str) -> List<Turn> {
-  Turn.all.filter(
-    turn => screen.contains(if turn is :tumble { "end over end" } else { "sideways" })
-  )
-}
-
 test "the plan names the turn, and v changes it" {
   layout = Book { ..sixty_eight_folio, makeup: :even }
   expect turns_named(screen_after("o", layout)) == [:sideways]
@@ -1013,12 +955,12 @@ test "in any window, both turns put the FRONT and each step in the same place" (
   rows: u8,
 ) {
   set_time_limit(120s)
-  var state = state_after("g{choice % layout.last_page() + 1}\r{each("", "b", right)}", layout)
+  var window = Window.new(layout)
+  _ = window.press("g{choice % layout.last_page() + 1}\r{each("", "b", right)}")
   narrowest = whole_width(layout)
   for columns in narrowest..=max(narrowest, 81) {
-    var session = ui.Session.new((columns, 14 + rows % 24))
-    before = placement(render(edit session, edit state))
-    session.send_keys("v")
-    expect placement(render(edit session, edit state)) == before
+    window.session = ui.Session.new((columns, 14 + rows % 24))
+    before = placement(window.frame())
+    expect placement(window.press("v")) == before
   }
 }
