@@ -3,6 +3,7 @@ import extra/term_ui as ui
 import extra/tui { Frame }
 import ./app { App }
 import ./book { Book }
+import ./diagram
 import ./reading { Screen, ShownPlan }
 import ./view
 
@@ -56,3 +57,22 @@ pub fn read_after(keys: Str, layout: Book, size: (Int, Int) = standard) -> Scree
 pub fn plan_after(keys: Str, layout: Book, size: (Int, Int) = standard) -> ShownPlan {
   reading.plan_in(frame_after(keys, layout, size).text())
 }
+
+// Returns the screen for each sheet, flipping to the right until nothing changes.
+pub fn flip_through(layout: Book, size: (Int, Int)) -> List<Screen> {
+  var window = Window.new(layout, size), screens = List<Screen>()
+  loop {
+    screen = reading.read_screen(window.frame().text())
+    if screens.last() == screen { return screens }
+    screens.push(screen)
+    window.session.send_keys(right)
+  }
+}
+
+// Returns the width of the narrowest window that shows this book's sheets.
+pub fn whole_width(layout: Book) -> Int {
+  diagram.total_width(layout.folding, diagram.smallest_panel(layout))
+}
+
+// Returns this many sizes to type, as in "101,102,103".
+pub fn list_of(count: Int) -> Text { List.filled_by(count, at => "{at + 101}").join(",") }

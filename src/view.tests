@@ -2,24 +2,13 @@ import ./bench
 import ./binder
 import ./book { Makeup }
 import ./driver {
-  Window, frame_after, plan_after, read_after, screen_after, state_after, up, down, left, right,
-  home, end, octavos, roomy, sixty_eight_folio,
+  Window, down, end, flip_through, frame_after, home, left, list_of, octavos, plan_after,
+  read_after, right, roomy, screen_after, sixty_eight_folio, state_after, up, whole_width,
 }
 import ./nesting
-import ./reading { PlanRow, Screen, ShownPlan, turns_named }
-import ./scheme { Scheme, Turn }
+import ./reading { PlanRow, Screen, turns_named }
+import ./scheme { Scheme }
 import ./wanted
-
-// Returns the screen for each sheet, flipping to the right until nothing changes.
-fn flip_through(layout: Book, size: (Int, Int)) -> List<Screen> {
-  var window = Window.new(layout, size), screens = List<Screen>()
-  loop {
-    screen = reading.read_screen(window.frame().text())
-    if screens.last() == screen { return screens }
-    screens.push(screen)
-    window.session.send_keys(right)
-  }
-}
 
 fn check_screens(layout: Book, size: (Int, Int)) {
   var text = ""
@@ -86,10 +75,6 @@ fn check_blanks_stay(text: Str, screen: Screen, whole_line: Str) {
   spare =
     lines[..rule].count(line => line.is_blank()) + bottom - top - 4 * screen.sheet.front.rows.size
   expect spare < tui.wrap([Run { text: without_hint }], lines[rule].count("─")).size
-}
-
-fn whole_width(layout: Book) -> Int {
-  diagram.total_width(layout.folding, diagram.smallest_panel(layout))
 }
 
 test "the size of the window never changes what a sheet says" {
@@ -275,8 +260,6 @@ test "b goes to the first blank, if there is one" {
 test "the page count and the nesting can be typed" {
   expect screen_after("p 120 \rn5\r").contains("120 pages · octavo · 5 sheets to a gathering")
 }
-
-fn list_of(count: Int) -> Text { List.filled_by(count, at => "{at + 101}").join(",") }
 
 test "a list of sizes can be typed, with or without spaces" {
   typed = each("3,4,5,6", "3, 4, 5, 6", " 3 ,4 , 5,6 ")
@@ -520,7 +503,7 @@ fn check_actions(actions: [Action]) {
     expect turns_named(frame.text()) == [model.layout.turn]
 
     if model.is_in_plan {
-      check_plan(model.layout, model.sheet(), reading.plan_in(frame.text()))
+      plan_view.check_plan(model.layout, model.sheet(), reading.plan_in(frame.text()))
       continue
     }
 
@@ -620,83 +603,6 @@ test "a standard terminal has room for everything about any page of a long book"
   expect screen.contains("Nest") and screen.contains("Blanks") and not screen.contains("…")
 }
 
-// The rows have to be true and have no gaps, and the rest of the book has to be accounted for.
-fn check_plan(layout: Book, sheet_in_view: Int, shown: ShownPlan) {
-  whole = layout.folding.pages_per_sheet
-  for at, row in shown.rows {
-    gathering = wanted.gathering_with(layout, row.sheets.0 - 1)
-    (before, through) = (gathering.sheets_before, gathering.sheets_before + gathering.size)
-    expect row == PlanRow {
-      number: gathering.number,
-      size: gathering.size,
-      sheets: (before + 1, through),
-      pages: (before * whole + 1, through * whole),
-      middle: ((before + through) * whole / 2, (before + through) * whole / 2 + 1),
-      blanks: max(through * whole - layout.pages, 0),
-    }
-
-    expect row.number == shown.above + at + 1
-  }
-
-  expect shown.marked.sheets.0 <= sheet_in_view + 1 <= shown.marked.sheets.1
-
-  last = wanted.gathering_with(layout, (layout.pages - 1) / whole)
-  sheets = last.sheets_before + last.size
-  blanks = sheets * whole - layout.pages
-  expect shown.above + shown.rows.size + shown.below == last.number
-  expect reading.numbers_in(shown.totals)
-    == [last.number, sheets, blanks].filter(number => number > 0)
-}
-
-test "the plan on the screen is the plan of the sheets on the screen, once they're bound" {
-  layout = Book { pages: 75, folding: each(Scheme.all), sizes: [1, 3, 2], makeup: each(Makeup.all) }
-  bound = binder.plan_of(flip_through(layout, (80, 24)).map(screen => screen.sheet))
-  shown = plan_after("o", layout, each((80, 24), (36, 50)))
-  expect shown.rows == bound and shown.totals == binder.totals_of(bound)
-}
-
-test "the plan of any book is true, and marks the gathering in view" (layout: Book, choice: Size) {
-  index = choice % layout.sheet_count()
-  keys = "g{layout.sheet(index).book_page(1)}\ro"
-  for size in [(80, 24), (200, 60)] { check_plan(layout, index, plan_after(keys, layout, size)) }
-}
-
-test "in a cramped window, a row of the plan is shown whole or not at all" {
-  set_time_limit(120s)
-  pages = each(9, 398, book.max_count - 1)
-  layout = Book { pages, folding: :folio, sizes: [1, 12, 4] }
-  index = each(0, layout.sheet_count() / 2, layout.sheet_count() - 1)
-  keys = "g{layout.sheet(index).book_page(1)}\ro{each("", "n")}"
-
-  var sizes = List<(Int, Int)>()
-  for columns in 0..=60 { sizes.push((columns, 30)) }
-  for rows in 0..=20 { sizes += [(30, rows), (80, rows), (170, rows)] }
-  for size in sizes {
-    if reading.read_plan(frame_after(keys, layout, size).text()) is some(shown) {
-      check_plan(layout, index, shown)
-    } else if pages < 1000 {
-      expect size.0 < 20 or size.1 < if size.0 >= 80 { 8 } else { 18 }
-    } else {
-      expect size.0 < 40 or size.1 < 13
-    }
-  }
-}
-
-test "the plan says that there are more rows only when there are" {
-  fitting = Book { pages: 17 * 4, folding: :folio, sizes: [1] }
-  all = plan_after("o", fitting)
-  expect (all.rows.size, all.below) == (17, 0)
-
-  most = plan_after("o", Book { ..fitting, pages: 18 * 4 })
-  expect (most.rows.size, most.below) == (16, 2)
-}
-
-test "a cramped plan drops the key help to keep its marked row, and failing that asks for room" {
-  expect plan_after("o{end}", octavos, (40, 10)).marked.number == 3
-  expect frame_after("o", size: (40, 8)).text().contains("Make the window larger")
-  expect ["o plan", "q quit"].all(help => screen_after("o").contains(help))
-}
-
 test "the plan stays open until a jump is made, and Esc closes a question first" {
   expect state_after("o{each("g\x1b", "g\r", "g999\r\x1b", "n5\x1b", "p64\rb")}").is_plan_shown
   expect screen_after("o{each("o", "\x1b", "p\x1b\x1b")}") == screen_after("")
@@ -766,21 +672,6 @@ test "sizes that a short book doesn't reach are kept until it grows" {
 
   shown = plan_after("on3, 4, 5, 6\r{keys}", Book { pages: 20, folding: :folio, sizes: [1] })
   expect shown.sizes() == sizes and shown.totals.ends_with(blanks)
-}
-
-test "End brings the last row of a long plan into view" {
-  layout = Book { pages: 400, folding: :folio, sizes: [4] }
-  expect plan_after("o", layout).below > 0
-  expect plan_after("o{end}", layout).marked
-    == PlanRow { number: 25, size: 4, sheets: (97, 100), pages: (385, 400), middle: (392, 393) }
-}
-
-test "the plan of the longest book opens at its end" {
-  layout = Book { pages: book.max_count, folding: :folio, sizes: [3], makeup: :even }
-  shown = plan_after("o{end}", layout, (200, 60))
-  expect shown.marked.number == 833_333_333_333_334 and shown.below == 0
-  expect shown.marked.pages == (9_999_999_999_999_993, 10_000_000_000_000_000)
-  expect shown.sizes().last_items(3) == [3, 2, 2]
 }
 
 test "the tumble stays on through every other change of layout" {
