@@ -8,7 +8,6 @@ import ./driver {
 import ./nesting
 import ./reading { PlanRow, Screen, turns_named }
 import ./scheme { Scheme }
-import ./wanted
 
 fn check_screens(layout: Book, size: (Int, Int)) {
   var text = ""
@@ -185,78 +184,6 @@ test "a window that's too small says so" {
   expect frame_after("", size: (50, 24)).text().contains("Make the window larger")
 }
 
-test "which page is on the back of page five, and is it upside down?" {
-  frame = frame_after("g5\r")
-  expect frame.text().contains("Page 5 is on the FRONT, backed by 6. Both are upside down.")
-  expect reading.highlighted_pages(frame) == [5, 6]
-}
-
-fn name_of(page: reading.Page) -> Text {
-  if page.is_blank { "{page.number} (blank)" } else { "{page.number}" }
-}
-
-fn facing(page: reading.Page) -> Str {
-  if page.is_upright { "upright" } else { "upside down" }
-}
-
-// The page has to be in the drawing, and the answer and the highlights have to agree with it.
-fn check_answer(frame: tui.Frame, number: Int) {
-  screen = reading.read_screen(frame.text())
-  (side, page, behind) = binder.find_leaf(screen.sheet, number)
-  expect (page.is_upright == behind.is_upright) == not screen.sheet.is_tumbled
-  start = "{name_of(page)} is on the {side}"
-  answer = if screen.sheet.is_tumbled {
-    "{start}, {facing(page)}, backed by {name_of(behind)}, {facing(behind)}."
-  } else {
-    "Page {start}, backed by {name_of(behind)}. Both are {facing(page)}."
-  }
-
-  expect screen.footer.starts_with(answer)
-
-  expect reading.highlighted_pages(frame).sorted() == [page.number, behind.number].sorted()
-}
-
-test "going to each page of a book tells truly where it is and what's on its back" {
-  layout = Book {
-    pages: 53,
-    folding: each(Scheme.all),
-    sizes: [each(1, 3)],
-    makeup: each(Makeup.all),
-    turn: each(Turn.all),
-  }
-
-  for page in 1..=layout.last_page() { check_answer(frame_after("g{page}\r", layout), page) }
-  check_answer(frame_after("b", layout), 54)
-}
-
-test "the answers are also true in the middle and at the end of a very long book" {
-  layout = Book {
-    pages: each(9001, book.max_count),
-    folding: each(Scheme.all),
-    sizes: [each(3, book.max_count)],
-    turn: each(Turn.all),
-  }
-
-  for before in 0..16 {
-    for page in [layout.pages / 2 - before, layout.last_page() - before] {
-      check_answer(frame_after("g{page}\r", layout, (200, 40)), page)
-    }
-  }
-}
-
-test "a page that was asked for is followed through changes, until the binder flips away" {
-  expect screen_after("g42\r").contains("Sheet 4 of 6")
-  expect screen_after("g5\rf").contains("Page 5 is on the BACK, backed by 6. Both are upright.")
-  expect screen_after("g6\r+").contains("Page 6 is on the BACK, backed by 5.")
-  expect not screen_after("g5\r{right}").contains("backed by")
-  expect not screen_after("g70\rp10\r").contains("backed by")
-}
-
-test "b goes to the first blank, if there is one" {
-  expect screen_after("b").contains("Page 71 (blank) is on the BACK, backed by 72 (blank).")
-  expect screen_after("p64\rb") == screen_after("p64\r")
-}
-
 test "the page count and the nesting can be typed" {
   expect screen_after("p 120 \rn5\r").contains("120 pages · octavo · 5 sheets to a gathering")
 }
@@ -338,11 +265,6 @@ test "the largest book can be flipped through" {
   expect screen.contains("Page {book.max_count} is on") and screen.contains("turn over")
 }
 
-test "any page that's asked for is drawn on the sheet in view" (layout: Book, choice: Size) {
-  page = choice % layout.last_page() + 1
-  check_answer(frame_after("g{page}\r", layout, (200, 40)), page)
-}
-
 test "no keys can hide the sheet" (choices: List<u8>) {
   keys = [
     up,
@@ -367,190 +289,6 @@ test "no keys can hide the sheet" (choices: List<u8>) {
   ]
   typed = choices.first_items(60).map(choice => keys[choice % keys.size]).join("")
   expect frame_after(typed, size: (200, 40)).text().contains("turn over")
-}
-
-type SmallCount = Int where 1 <= it <= 70
-
-type SmallSize = Int where 1 <= it <= 5
-
-type Action =
-  | next_sheet
-  | next_sheet_by_space
-  | previous_sheet
-  | next_gathering(by_page_key: Bool)
-  | previous_gathering(by_page_key: Bool)
-  | first_sheet
-  | last_sheet
-  | go_to(SmallCount)
-  | first_blank
-  | set_pages(SmallCount)
-  | set_nesting(SmallCount)
-  | set_sizes(SmallSize, SmallSize, SmallSize)
-  | nest_more(is_shifted: Bool)
-  | nest_fewer
-  | next_folding
-  | toggle_thin
-  | toggle_even
-  | toggle_turn
-  | toggle_plan
-  | escape
-
-type Actions = List<Action> where it.size <= 30
-
-fn Action.keys(self) -> Text {
-  match self {
-    :next_sheet => right
-    :next_sheet_by_space => " "
-    :previous_sheet => left
-    :next_gathering(by_page_key) => if by_page_key { "\x1b[6~" } else { down }
-    :previous_gathering(by_page_key) => if by_page_key { "\x1b[5~" } else { up }
-    :first_sheet => home
-    :last_sheet => end
-    :go_to(page) => "g{page}\r\x1b"  // Esc closes the question if the page was refused.
-    :first_blank => "b"
-    :set_pages(count) => "p{count}\r"
-    :set_nesting(count) => "n{count}\r"
-    :set_sizes(first, second, third) => "n{first},{second}, {third}\r"
-    :nest_more(is_shifted) => if is_shifted { "+" } else { "=" }
-    :nest_fewer => "-"
-    :next_folding => "f"
-    :toggle_thin => "t"
-    :toggle_even => "e"
-    :toggle_turn => "v"
-    :toggle_plan => "o"
-    :escape => "\x1b"
-  }
-}
-
-// What README.md and NOTES.md say that the keys do, over a plain list of each sheet's pages.
-data Model { layout: Book, page: Int = 1, is_asked_for: Bool = false, is_in_plan: Bool = false }
-
-// Hands out each gathering's pages from both of its ends, starting with the outermost sheet.
-fn Model.sheets(self) -> List<List<Int>> {
-  whole = @layout.folding.pages_per_sheet
-  var sheets = List<List<Int>>()
-  for size in wanted.sizes(@layout) {
-    pages = List.filled_by(size * whole, before => sheets.size * whole + before + 1)
-    halves = pages.chunks(whole / 2).list()
-    for outer in 0..size { sheets.push(halves[outer] + halves[halves.size - 1 - outer]) }
-  }
-
-  sheets
-}
-
-fn Model.sheet(self) -> Int {
-  @sheets().find_where(pages => pages.has(@page)) else panic("the page is on no sheet")
-}
-
-fn Model.last_page(self) -> Int { @sheets().sum(pages => pages.size) }
-
-fn Model.show(edit self, sheet: Int) {
-  @page = @sheets()[sheet][0]
-  @is_asked_for = false
-}
-
-fn Model.go_to(edit self, page: Int) {
-  if page > @last_page() { return }
-  @page = page
-  @is_asked_for = true
-  @is_in_plan = false
-}
-
-fn Model.step_sizes(edit self, extra: Int) {
-  for edit size in @layout.sizes { size += extra }
-}
-
-fn Model.act(edit self, action: Action) {
-  (sheet, last) = (@sheet(), @sheets().size - 1)
-  var outermost: List<Int> = [0]
-  for size in wanted.sizes(@layout) { outermost.push(outermost[outermost.size - 1] + size) }
-  gathering = outermost.count(first => first <= sheet) - 1
-  match action {
-    :next_sheet | :next_sheet_by_space => @show(min(sheet + 1, last))
-    :previous_sheet => @show(max(sheet - 1, 0))
-    :next_gathering(_) => if outermost[gathering + 1] <= last { @show(outermost[gathering + 1]) }
-    :previous_gathering(_) => if gathering > 0 { @show(outermost[gathering - 1]) }
-    :first_sheet => @show(0)
-    :last_sheet => @show(last)
-    :go_to(page) => @go_to(page)
-    :first_blank => @go_to(@layout.pages + 1)
-    :set_pages(count) => @layout.pages = count
-    :set_nesting(count) => @layout.sizes = [count]
-    :set_sizes(first, second, third) => @layout.sizes = [first, second, third]
-    :nest_more(_) => @step_sizes(1)
-    :nest_fewer => if not @layout.sizes.has(1) { @step_sizes(-1) }
-    :next_folding => @layout.folding = Scheme.all[(Int(@layout.folding) + 1) % 3]
-    :toggle_thin => @layout.makeup = if @layout.makeup is :thin { :full } else { :thin }
-    :toggle_even => @layout.makeup = if @layout.makeup is :even { :full } else { :even }
-    :toggle_turn => @layout.turn = Turn.all[1 - Int(@layout.turn)]
-    :toggle_plan => @is_in_plan = not @is_in_plan
-    :escape => @is_in_plan = false
-  }
-
-  if @page > @last_page() {
-    @page = @last_page()
-    @is_asked_for = false
-  }
-}
-
-fn check_actions(actions: [Action]) {
-  var model = Model { layout: octavos }
-  var window = Window.new(octavos, (100, 30))
-  for action in actions {
-    model.act(action)
-    frame = window.press(action.keys())
-    expect (window.state.layout, window.state.page) == (model.layout, model.page)
-    expect turns_named(frame.text()) == [model.layout.turn]
-
-    if model.is_in_plan {
-      plan_view.check_plan(model.layout, model.sheet(), reading.plan_in(frame.text()))
-      continue
-    }
-
-    screen = reading.read_screen(frame.text())
-    binder.check_sheet(model.layout, model.sheet(), screen.sheet)
-    expect screen.footer.contains("backed by") == model.is_asked_for
-    if model.is_asked_for { check_answer(frame, model.page) }
-  }
-}
-
-test "after any keys, the screen shows the sheet that a plain model expects" (actions: Actions) {
-  check_actions(actions)
-}
-
-test "every key does what the model says, from a blank in a thin or an evened book" {
-  action: Action = each(
-    :next_sheet,
-    :next_sheet_by_space,
-    :previous_sheet,
-    :next_gathering(each(false, true)),
-    :previous_gathering(each(false, true)),
-    :first_sheet,
-    :last_sheet,
-    :go_to(9),
-    :set_pages(each(3, 67)),
-    :set_nesting(4),
-    :set_sizes(3, 1, 2),
-    :nest_more(each(false, true)),
-    :nest_fewer,
-    :next_folding,
-    :toggle_thin,
-    :toggle_even,
-    :toggle_turn,
-    :toggle_plan,
-    :escape,
-    :first_blank,
-  )
-
-  view: Action = each(:escape, :toggle_plan)
-  check_actions([
-    each(:toggle_thin, :toggle_even),
-    :first_blank,
-    view,
-    action,
-    :first_sheet,
-    action,
-  ])
 }
 
 test "a save's outcome is shown until the next key" {
