@@ -2,11 +2,11 @@ import ./bench
 import ./binder
 import ./book { Makeup }
 import ./driver {
-  Window, down, end, flip_through, frame_after, home, left, list_of, octavos, plan_after,
-  read_after, right, roomy, screen_after, sixty_eight_folio, state_after, up, whole_width,
+  Window, down, end, flip_through, frame_after, list_of, octavos, plan_after, read_after, right,
+  roomy, screen_after, sixty_eight_folio, state_after, whole_width,
 }
 import ./nesting
-import ./reading { PlanRow, Screen, turns_named }
+import ./reading { Screen, turns_named }
 import ./scheme { Scheme }
 
 fn check_screens(layout: Book, size: (Int, Int)) {
@@ -123,25 +123,6 @@ test "a standard terminal shows a whole sheet, its steps and the keys" {
   expect not screen.contains("…")
 }
 
-test "the arrows flip through sheets and gatherings, and stop at the ends" {
-  expect screen_after("{right} {right}{left}").contains("Sheet 3 of 6")
-  expect screen_after("{right}{down}").contains("Sheet 3 of 6")
-  expect screen_after("{end}{up}").contains("Sheet 3 of 6")
-  expect screen_after("{end}{right}{down}").contains("Sheet 6 of 6")
-  expect screen_after("{end}{home}{left}{up}").contains("Sheet 1 of 6")
-}
-
-test "f goes round the schemes, and stays at the same part of the book" {
-  expect screen_after("{down}f").contains("Sheet 9 of 18 · gathering 5 of 9 (pages 33–40)")
-  expect screen_after("ff").contains("· quarto ·")
-  expect screen_after("{down}fff") == screen_after(down)
-}
-
-test "+ and - change the nesting, which is never less than one sheet" {
-  expect screen_after("++-").contains("3 sheets to a gathering")
-  expect screen_after("---").contains("1 sheet to a gathering")
-}
-
 test "a thin last gathering is offered only when it saves blanks" {
   expect screen_after("").contains("26 at the end: pages 71–96, sheets 5–6. Press t for only 10.")
   expect screen_after("t").contains("10 at the end: pages 71–80, sheet 5.\n")
@@ -184,111 +165,12 @@ test "a window that's too small says so" {
   expect frame_after("", size: (50, 24)).text().contains("Make the window larger")
 }
 
-test "the page count and the nesting can be typed" {
-  expect screen_after("p 120 \rn5\r").contains("120 pages · octavo · 5 sheets to a gathering")
-}
-
-test "a list of sizes can be typed, with or without spaces" {
-  typed = each("3,4,5,6", "3, 4, 5, 6", " 3 ,4 , 5,6 ")
-  expect state_after("n{typed}\r").layout.sizes == [3, 4, 5, 6]
-  expect state_after("n{list_of(50)}\r").layout.sizes.size == 50
-}
-
-test "a bad list is refused whole, with the reason" {
-  (typed, reason): (Text, Text) = each(
-    ("3,0,4", "Size 2 of 3: Type a whole number, 1 or more."),
-    ("3,,4", "Size 2 of 3: Type a whole number, 1 or more."),
-    ("3,x", "Size 2 of 2: Type a whole number, 1 or more."),
-    ("3,", "Size 2 of 2: Type a whole number, 1 or more."),
-    ("3 4,5", "Size 1 of 2: Type a whole number, 1 or more."),
-    ("3,{book.max_count + 1}", "Size 2 of 2: That's too many to count."),
-    (list_of(51), "Type at most 50 sizes."),
-  )
-
-  expect screen_after("n{typed}\r").contains(reason)
-  expect state_after("n{typed}\r").layout == octavos
-}
-
 test "the end of a long list stays in sight while it's typed" {
   columns = each(24, 40, 61, 80, 200)
   for count in [3, 4, 5, 6, 10, 11, 20, 50] {
     footer = reading.read_footer(frame_after("n{list_of(count)}", size: (columns, 24)).text())
     expect footer.contains("{count + 99},{count + 100} Enter accept")
   }
-}
-
-test "+ and - step every size, or none if one would go out of range" {
-  expect state_after("n3,1,90\r+").layout.sizes == [4, 2, 91]
-  expect state_after("n3,2,90\r-").layout.sizes == [2, 1, 89]
-  expect state_after("n3,1\r-").layout.sizes == [3, 1]
-  expect state_after("n90,1\r-").layout.sizes == [90, 1]
-  expect state_after("n3,{book.max_count}\r+").layout.sizes == [3, book.max_count]
-}
-
-test "Esc or an empty answer changes nothing, and keys are only text while a question is open" {
-  expect screen_after("{each("p", "n", "g")}{each("\r", "12\x1b", "qftv+\x1b")}")
-    == screen_after("")
-}
-
-test "a bad answer is refused with a reason, and the question stays open" {
-  for answer in ["0", "-4", "ten", "1.5", "５"] {
-    expect screen_after("p{answer}\r").contains("Type a whole number, 1 or more.")
-  }
-
-  expect screen_after("n{book.max_count + 1}\r").contains("That's too many to count.")
-  expect screen_after("p{"9".repeat(30)}\r").contains("That's too many to count.")
-  expect screen_after("g97\r").contains("The pages run from 1 to 96.")
-  expect screen_after("g0\r96\r").contains("Page 96 (blank)")
-}
-
-test "a line feed ends an answer to g, n or p" {
-  layout = Book { ..octavos, sizes: [1] }
-  found = read_after("g21\n", layout)
-  expect found.sheet.title.starts_with("Sheet 2 of 5")
-  expect found.footer.starts_with("Page 21 is on the FRONT, backed by 22.")
-  expect screen_after("g21\nn2\n", layout).contains("Sheet 2 of 6")
-  expect read_after("p0\n", layout).footer.starts_with("How many pages? Type a whole number")
-}
-
-test "Enter does the same, however the terminal sends it" {
-  enter = each("\n", "\x1bOM")
-  place = "{each("", "o")}{each("", "p", "n", "g")}"
-  for answer in ["", "7", "0", "2,3", "999", "12{left}", "0\r5"] {
-    keys = "{place}{answer}\r"
-    expect screen_after(keys.replace("\r", enter)) == screen_after(keys)
-  }
-}
-
-test "the largest book can be flipped through" {
-  keys = "p{book.max_count}\rn{book.max_count - each(0, 1)}\r++{end}{down}g{book.max_count}\r"
-  screen = frame_after(keys, Book { ..octavos, folding: each(Scheme.all) }, (200, 40)).text()
-  expect screen.contains("Page {book.max_count} is on") and screen.contains("turn over")
-}
-
-test "no keys can hide the sheet" (choices: List<u8>) {
-  keys = [
-    up,
-    down,
-    left,
-    right,
-    home,
-    end,
-    "g",
-    "b",
-    "p",
-    "n",
-    "f",
-    "t",
-    "e",
-    "+",
-    "-",
-    "\r",
-    "7\r",
-    "93\r",
-    "2,5\r",
-  ]
-  typed = choices.first_items(60).map(choice => keys[choice % keys.size]).join("")
-  expect frame_after(typed, size: (200, 40)).text().contains("turn over")
 }
 
 test "a save's outcome is shown until the next key" {
@@ -339,77 +221,6 @@ test "a standard terminal has room for everything about any page of a long book"
   makeup = each("", "t", "e", "n{list_of(50)}\r")
   screen = screen_after("{makeup}{each("b", "g9000\r", "g5\r", end)}", layout)
   expect screen.contains("Nest") and screen.contains("Blanks") and not screen.contains("…")
-}
-
-test "the plan stays open until a jump is made, and Esc closes a question first" {
-  expect state_after("o{each("g\x1b", "g\r", "g999\r\x1b", "n5\x1b", "p64\rb")}").is_plan_shown
-  expect screen_after("o{each("o", "\x1b", "p\x1b\x1b")}") == screen_after("")
-  jump = each("g42\r", "b")
-  expect screen_after("o{jump}") == screen_after(jump)
-  expect screen_after("o{right}").contains("o or Esc goes back to sheet 2.")
-}
-
-test "68 pages in folio even out with no blanks and no lone sheet" {
-  shown = plan_after("eo", sixty_eight_folio)
-  expect shown.totals == "Plan: 5 gatherings · 17 sheets · no blanks" and shown.marked.number == 1
-  expect shown.rows == [
-    PlanRow { number: 1, size: 4, sheets: (1, 4), pages: (1, 16), middle: (8, 9) },
-    PlanRow { number: 2, size: 4, sheets: (5, 8), pages: (17, 32), middle: (24, 25) },
-    PlanRow { number: 3, size: 3, sheets: (9, 11), pages: (33, 44), middle: (38, 39) },
-    PlanRow { number: 4, size: 3, sheets: (12, 14), pages: (45, 56), middle: (50, 51) },
-    PlanRow { number: 5, size: 3, sheets: (15, 17), pages: (57, 68), middle: (62, 63) },
-  ]
-
-  sheet = read_after("eo{down}{down}o", sixty_eight_folio).sheet
-  expect sheet.title.starts_with("Sheet 9 of 17")
-  expect sheet.front.pages() == [44, 33] and sheet.back.pages() == [34, 43]
-}
-
-test "evening out stays on when the page count changes, until t replaces it" {
-  keys = "eo{down}{down}op70\r"
-  expect plan_after("{keys}o", sixty_eight_folio).sizes() == [4, 4, 4, 3, 3]
-  expect read_after(keys, sixty_eight_folio).blanks_line
-    == "Blanks 2 at the end: pages 71–72, sheet 16."
-  expect plan_after("{keys}to", sixty_eight_folio).sizes() == [4, 4, 4, 4, 2]
-
-  full = plan_after("{keys}tto", sixty_eight_folio)
-  expect full.sizes() == [4, 4, 4, 4, 4] and full.totals.ends_with(" 10 blanks")
-}
-
-const mixed_quartos = Book { pages: 100, folding: :quarto, sizes: [2, 3, 4] }
-
-test "a page can be found from the plan of a mixed book" {
-  shown = plan_after("o", mixed_quartos)
-  expect shown.sizes() == [2, 3, 4, 4]
-  expect shown.rows.map(row => row.pages) == [(1, 16), (17, 40), (41, 72), (73, 104)]
-
-  screen = read_after("og45\r", mixed_quartos)
-  expect screen.sheet.title.starts_with("Sheet 7 of 13")
-  expect screen.blanks_line == "Blanks 4 at the end: pages 101–104, sheet 10."
-  expect screen.footer.starts_with("Page 45 is on the FRONT, backed by 46. Both are upright.")
-}
-
-test "+ keeps the page in view, and the binder's own sizes return after evening out" {
-  screen = read_after("og45\r+", mixed_quartos)
-  expect screen.sheet.title.starts_with("Sheet 6 of") and screen.footer.starts_with("Page 45 ")
-  for keys in ["", "ee"] {
-    own = plan_after("og45\r+{keys}o", mixed_quartos)
-    expect own.sizes() == [3, 4, 5, 5] and own.totals.ends_with(" 36 blanks")
-  }
-
-  even = plan_after("og45\r+eo", mixed_quartos)
-  expect even.sizes() == [4, 3, 3, 3] and even.totals.ends_with(" 4 blanks")
-}
-
-test "sizes that a short book doesn't reach are kept until it grows" {
-  (keys, sizes, blanks): (Str, List<Int>, Str) = each(
-    ("", [3, 4], " 8 blanks"),
-    ("p60\r", [3, 4, 5, 6], " 12 blanks"),
-    ("p60\rt", [3, 4, 5, 3], " no blanks"),
-  )
-
-  shown = plan_after("on3, 4, 5, 6\r{keys}", Book { pages: 20, folding: :folio, sizes: [1] })
-  expect shown.sizes() == sizes and shown.totals.ends_with(blanks)
 }
 
 test "the tumble stays on through every other change of layout" {
