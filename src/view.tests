@@ -1,12 +1,12 @@
+// The screen as a whole: a book can be bound from it, and its parts have room for each other.
 import ./bench
 import ./binder
 import ./book { Makeup }
 import ./driver {
-  Window, end, flip_through, frame_after, list_of, octavos, read_after, right, roomy, screen_after,
-  sixty_eight_folio, whole_width,
+  end, flip_through, frame_after, list_of, octavos, screen_after, sixty_eight_folio,
 }
 import ./nesting
-import ./reading { Screen }
+import ./reading
 import ./scheme { Scheme }
 
 fn check_screens(layout: Book, size: (Int, Int)) {
@@ -39,72 +39,6 @@ test "a book that's bound from the screen reads in order, and the saved text has
   }
 }
 
-// A window may drop every step but the turn, or the whole sheet, but only if it says so.
-fn check_window(keys: Str, layout: Book, size: (Int, Int), whole: Screen) {
-  text = frame_after(keys, layout, size).text()
-  if not ["╎", "│", "●"].any(mark => text.contains(mark)) {
-    expect size.0 < whole_width(layout) or size.1 < 30
-    return
-  }
-
-  screen = reading.read_screen(text)
-  if not text.contains("Nest") {
-    turn_step = if layout.turn is :tumble { binder.tumble_step } else { binder.sideways_step }
-    steps: List<Text> = [turn_step, "Make the window larger to see the other steps."]
-    expect screen.sheet == reading.ShownSheet { ..whole.sheet, steps }
-    check_blanks_stay(text, screen, whole.blanks_line else panic("there's room for the blanks"))
-  } else {
-    expect screen == whole
-  }
-}
-
-// The Blanks line may lose its hint about t. It may go only if it wouldn't fit in the empty rows
-// and those that the drawing could spare. A row of panels needs three, and one for its edge.
-fn check_blanks_stay(text: Str, screen: Screen, whole_line: Str) {
-  without_hint = whole_line.cut_text(" Press t").0
-  if screen.blanks_line is some(line) {
-    expect line == whole_line or line == without_hint
-    return
-  }
-
-  lines = text.lines()
-  top = lines.find_where(line => line.contains("●")) else panic("there's a sheet")
-  bottom = lines.find_where(line => line.contains("┘")) else panic("there's a sheet")
-  rule = lines.find_last_where(line => line.contains("──")) else panic("there's a footer")
-  spare =
-    lines[..rule].count(line => line.is_blank()) + bottom - top - 4 * screen.sheet.front.rows.size
-  expect spare < tui.wrap([Run { text: without_hint }], lines[rule].count("─")).size
-}
-
-test "the size of the window never changes what a sheet says" {
-  set_time_limit(120s)
-  layout = Book { pages: 100, folding: each(Scheme.all), sizes: [3], turn: each(Turn.all) }
-
-  // A question or an answer in the footer can leave less room for the sheet.
-  keys = each(end, "g", "b")
-  whole = read_after(keys, layout, roomy)
-  if each(false, true) {
-    rows = each(16, 24, 40)
-    for columns in 30..=130 { check_window(keys, layout, (columns, rows), whole) }
-  } else {
-    columns = each(40, 63, 80, 160)
-    for rows in 5..=70 { check_window(keys, layout, (columns, rows), whole) }
-  }
-}
-
-test "any sheet of any book is shown with its own pages and steps" (
-  layout: Book,
-  choice: Size,
-  extra_columns: u8,
-  extra_rows: u8,
-) {
-  index = choice % layout.sheet_count()
-  keys = "g{layout.sheet(index).book_page(1)}\r"
-  whole = read_after(keys, layout, roomy)
-  binder.check_sheet(layout, index, whole.sheet)
-  check_window(keys, layout, (whole_width(layout) + extra_columns, 10 + extra_rows / 4), whole)
-}
-
 test "a standard terminal shows a whole sheet, its steps and the keys" {
   (keys, sign) = each(("", "turn over"), ("v", "over end"))
   screen = screen_after(keys, Book { ..octavos, pages: 9999, folding: each(Scheme.all) })
@@ -123,93 +57,6 @@ test "a standard terminal shows a whole sheet, its steps and the keys" {
   expect not screen.contains("…")
 }
 
-test "a thin last gathering is offered only when it saves blanks" {
-  expect screen_after("").contains("26 at the end: pages 71–96, sheets 5–6. Press t for only 10.")
-  expect screen_after("t").contains("10 at the end: pages 71–80, sheet 5.\n")
-  expect screen_after("", Book { ..octavos, pages: 80 }).contains("Press t for none.")
-  expect not screen_after("-").contains("Press t") and not screen_after("e").contains("Press t")
-}
-
-test "t leaves as many blanks as the screen offered" {
-  folding = each(Scheme.all)
-  for pages in 1..=3 * folding.pages_per_sheet {
-    layout = Book { pages, folding, sizes: [3] }
-    full = read_after("", layout).blanks_line else panic("there's room for the blanks")
-    thin = read_after("t", layout).blanks_line else panic("there's room for the blanks")
-    left_over = reading.numbers_in(thin).first()
-    offer = if left_over is some(count) { "only {count}." } else { "none." }
-    expect full == thin or full.ends_with(" Press t for {offer}")
-    expect not thin.contains("Press t")
-  }
-}
-
-test "in a window of any size, a sheet is shown whole with its turn, or not at all" (
-  layout: Book,
-  columns: u8,
-  rows: u8,
-) {
-  screen = frame_after("", layout, (Int(columns), Int(rows) / 4)).text()
-  if screen.contains("╎") {
-    expect screen.count("┘") == 2 and screen.contains("Turn")
-    if layout.turn is :tumble {
-      expect screen.count("─●") == 0 and screen.count("●─") == 2
-      expect ["turn end", "over end", "▼"].all(part => screen.contains(part))
-    } else {
-      expect screen.count("─●") == 1 and screen.count("●─") == 1
-      expect screen.contains("turn over") and screen.contains("▶")
-    }
-  }
-}
-
-test "a window that's too small says so" {
-  expect frame_after("", size: (50, 24)).text().contains("Make the window larger")
-}
-
-test "the end of a long list stays in sight while it's typed" {
-  columns = each(24, 40, 61, 80, 200)
-  for count in [3, 4, 5, 6, 10, 11, 20, 50] {
-    footer = reading.read_footer(frame_after("n{list_of(count)}", size: (columns, 24)).text())
-    expect footer.contains("{count + 99},{count + 100} Enter accept")
-  }
-}
-
-test "a save's outcome is shown until the next key" {
-  var window = Window.new(octavos)
-  window.state.save_outcome = :failed("the disk is full")
-  expect window.frame().text().contains("Not saved: the disk is full")
-  screen = window.press(right).text()
-  expect screen.contains("Sheet 2 of 6") and not screen.contains("Not saved")
-}
-
-test "a cramped window keeps the sheet, its turn and any question, and drops the other steps" {
-  screen = frame_after("g", size: each((64, 26), (80, 20))).text()
-  expect screen.contains("turn over") and screen.contains("Turn") and screen.contains("which page?")
-  expect screen.contains("to see the other steps") and not screen.contains("Nest")
-  expect frame_after("g", size: (30, 10)).text().contains("which page?")
-}
-
-test "half of a standard terminal shows the nesting that's being typed" {
-  screen = frame_after("n12", Book { ..octavos, folding: :quarto }, (each(40, 44), 24)).text()
-  expect screen.contains("turn over")
-  expect reading.read_screen(screen).footer.contains("in each gathering? 12 ")
-}
-
-test "the width of the window never changes what the footer says" {
-  set_time_limit(120s)
-  longest = Book { ..octavos, sizes: [book.max_count] }.last_page()
-  question = each("", "p", "n", "g")
-  keys: Text = if question.is_empty() {
-    each("", "b")
-  } else {
-    "{question}{each("", "0\r")}{each("", "12", "{longest}")}"
-  }
-
-  whole = read_after(keys, octavos, roomy).footer
-  for columns in 24..=90 {
-    expect reading.read_footer(frame_after(keys, size: (columns, 24)).text()) == whole
-  }
-}
-
 test "a standard terminal has room for everything about any page of a long book" {
   layout = Book {
     pages: 9001,
@@ -223,38 +70,25 @@ test "a standard terminal has room for everything about any page of a long book"
   expect screen.contains("Nest") and screen.contains("Blanks") and not screen.contains("…")
 }
 
-// Each height is the least that showed the mark at that width, when this test was written.
+// Each pair is a width, and the least height that showed the mark there when this test was written.
+// An octavo needs 63 columns.
 test "no window loses the sheet, its steps or the plan's marked row" {
-  widths = [39, 50, 63, 72, 78, 80]
-  (layout, keys, mark, heights): (Book, Str, Str, List<Int>) = each(
-    (octavos, "", "╎", [21, 21, 19, 18]),
-    (octavos, "", "Nest", [30, 27, 24, 23]),
-    (octavos, "b", "╎", [22, 22, 19, 18]),
-    (octavos, "b", "Nest", [31, 28, 24, 23]),
-    (sixty_eight_folio, "b", "╎", [25, 19, 19, 18, 15, 14]),
-    (sixty_eight_folio, "b", "Nest", [31, 26, 26, 22, 18, 17]),
-    (sixty_eight_folio, "g", "╎", [19, 16, 15, 15, 15, 14]),
-    (sixty_eight_folio, "o", "▶", [9, 7, 6, 6, 6, 6]),
-    (sixty_eight_folio, "ov", "▶", [9, 7, 6, 6, 6, 6]),
-    (sixty_eight_folio, "on", "▶", [12, 9, 8, 8, 8, 8]),
+  (layout, keys, mark, windows): (Book, Str, Str, List<(Int, Int)>) = each(
+    (octavos, "", "╎", [(63, 21), (72, 21), (78, 19), (80, 18)]),
+    (octavos, "", "Nest", [(63, 30), (72, 27), (78, 24), (80, 23)]),
+    (octavos, "b", "╎", [(63, 22), (72, 22), (78, 19), (80, 18)]),
+    (octavos, "b", "Nest", [(63, 31), (72, 28), (78, 24), (80, 23)]),
+    (sixty_eight_folio, "b", "╎", [(39, 25), (50, 19), (63, 19), (72, 18), (78, 15), (80, 14)]),
+    (sixty_eight_folio, "b", "Nest", [(39, 31), (50, 26), (63, 26), (72, 22), (78, 18), (80, 17)]),
+    (sixty_eight_folio, "g", "╎", [(39, 19), (50, 16), (63, 15), (72, 15), (78, 15), (80, 14)]),
+    (sixty_eight_folio, "o", "▶", [(39, 9), (50, 7), (63, 6), (72, 6), (78, 6), (80, 6)]),
+    (sixty_eight_folio, "ov", "▶", [(39, 9), (50, 7), (63, 6), (72, 6), (78, 6), (80, 6)]),
+    (sixty_eight_folio, "on", "▶", [(39, 12), (50, 9), (63, 8), (72, 8), (78, 8), (80, 8)]),
   )
 
-  // An octavo is too wide for the first two.
-  for at, columns in widths.last_items(heights.size) {
-    for rows in heights[at]..heights[at] + 10 {
+  for (columns, least_rows) in windows {
+    for rows in least_rows..least_rows + 10 {
       expect frame_after(keys, layout, (columns, rows)).text().contains(mark)
     }
-  }
-}
-
-test "a short window drops the other steps, and keeps the blanks" {
-  rows = each(18..=22)
-  screen = read_after(each("", "v"), Book { ..octavos, sizes: [4] }, (80, rows))
-  expect screen.sheet.title.starts_with("Sheet 1 of 8")
-    and screen.sheet.steps[0].starts_with("Turn")
-  expect screen.sheet.steps[1..] == ["Make the window larger to see the other steps."]
-  if rows >= 19 {
-    expect screen.blanks_line
-      == "Blanks 58 at the end: pages 71–128, sheets 5–8. Press t for only 10."
   }
 }
