@@ -5,7 +5,7 @@ import ./nesting
 import ./reading
 import ./scheme { Scheme, Turn }
 
-fn text_of(layout: Book) -> Text {
+pub fn text_of(layout: Book) -> Text {
   var text = ""
   write(layout, piece => text.add(piece))
   text

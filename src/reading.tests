@@ -78,6 +78,14 @@ pub fn wording(text: Str) -> Text {
   words
 }
 
+// Returns the row of the rule above a screen's footer. Under the plan the rule names the turn, and
+// in a narrow window that name can take up all of it.
+fn find_rule(lines: [Str]) -> Int? {
+  lines.find_last_where(line => ["──", "sideways", "end over"].any(part => line.contains(part)))
+}
+
+pub fn rule_row(lines: [Str]) -> Int { find_rule(lines) else panic("there's no footer") }
+
 // The arrow has to be at the end of the panel that it points to.
 fn read_page(words: Str) -> Page {
   shape = wording(words)
@@ -121,13 +129,11 @@ fn Picture.read_side(self, left: Int, right: Int, top: Int, bottom: Int) -> Side
   SideDrawing { rows, creases }
 }
 
-// A step begins with its label, and goes on until the next label or the rule below the steps.
+// A step begins with its label, and goes on until the next label.
 fn read_steps(lines: [Str]) -> List<Text> {
   labels = ["Turn ", "Fold ", "(#) ", "Nest ", "Blanks ", "Make the window "]
   var steps = List<Text>()
   for line in lines {
-    if line.contains("──") { break }
-
     words = single_spaced(line)
     if labels.any(label => wording(words).starts_with(label)) {
       steps.push(words)
@@ -236,16 +242,11 @@ pub data ShownPlan { totals: Text, rows: List<PlanRow>, marked: PlanRow, above: 
 
 pub fn ShownPlan.sizes(self) -> List<Int> { @rows.map(row => row.size) }
 
-// In a narrow window, the turn's name can take up the whole rule.
-fn is_plan_rule(line: Str) -> Bool {
-  ["──", "sideways", "end over"].any(part => line.contains(part))
-}
-
 // Returns none if the screen has no part of a row. Otherwise this fails the test unless every row
 // is whole, and just one is marked.
 pub fn read_plan(text: Str) -> ShownPlan? {
   all_lines = text.lines()
-  rule = all_lines.find_last_where(line => is_plan_rule(line)) else all_lines.size
+  rule = find_rule(all_lines) else all_lines.size
   top = all_lines.find_where(line => line.contains("Gathering")) else {
     expect not ["▶", "middle", "More"].any(word => text.contains(word))
     return none
@@ -311,13 +312,12 @@ pub data Screen { title: Text, sheet: ShownSheet, blanks_line: Text?, footer: Te
 
 pub fn read_footer(text: Str) -> Text {
   lines = text.lines()
-  rule = lines.find_last_where(line => line.contains("──")) else panic("there's no footer")
-  unwrapped(lines[rule + 1..])
+  unwrapped(lines[rule_row(lines) + 1..])
 }
 
 pub fn read_screen(text: Str) -> Screen {
   lines = text.lines()
-  var sheet = read_sheet(text)
+  var sheet = read_sheet(lines[..rule_row(lines)].join("\n"))
   has_blanks_line = sheet.steps.last() is some(step) and step.starts_with("Blanks ")
   blanks_line = if has_blanks_line { sheet.steps.pop() } else { none }
   heading = unwrapped(lines)

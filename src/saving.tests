@@ -5,16 +5,10 @@ with Fs, Disk, FileInfo, FileControl = FakeDisk.new()
 
 const quartos = Book { pages: 40, folding: :quarto, sizes: [2] }
 
-fn expected_text() -> List<u8> {
-  var text = List<u8>()
-  bench.write(quartos, piece => text.extend(piece))
-  text
-}
-
 test "the file is named after the layout, and is all that's left" {
   expect save(quartos) == "40pp-quarto-nest2.txt"
   expect io.list_names(".") == ["40pp-quarto-nest2.txt"]
-  expect io.read("40pp-quarto-nest2.txt") == expected_text()
+  expect io.read_text("40pp-quarto-nest2.txt") == bench.text_of(quartos)
   expect save(Book { ..quartos, makeup: :thin }) == "40pp-quarto-nest2-thin.txt"
   expect save(Book { ..quartos, makeup: :even }) == "40pp-quarto-nest2-even.txt"
 }
@@ -71,7 +65,7 @@ test "whichever step of a save fails, my file is kept and no draft is left" {
 test "saves at the same time each get their own file" {
   names = tasks.map_index(3, _ => save(quartos))
   expect names.sorted() == io.list_names(".") and names.size == 3
-  for name in names { expect io.read("./{name}") == expected_text() }
+  for name in names { expect io.read_text("./{name}") == bench.text_of(quartos) }
 }
 
 test "a full disk is reported, and leaves nothing behind" {
@@ -93,7 +87,7 @@ test "a failing disk or a power cut never leaves part of a layout under its name
 
   names = io.list_names(".").filter(name => name.ends_with(".txt"))
   if is_saved { expect names.size == 1 }
-  for name in names { expect io.read("./{name}") == expected_text() }
+  for name in names { expect io.read_text("./{name}") == bench.text_of(quartos) }
 }
 
 test "a save that's canceled stops, and leaves nothing behind" {

@@ -37,7 +37,7 @@ fn check_blanks_stay(text: Str, screen: Screen, whole_line: Str) {
   lines = text.lines()
   top = lines.find_where(line => line.contains("●")) else panic("there's a sheet")
   bottom = lines.find_where(line => line.contains("┘")) else panic("there's a sheet")
-  rule = lines.find_last_where(line => line.contains("──")) else panic("there's a footer")
+  rule = reading.rule_row(lines)
   spare =
     lines[..rule].count(line => line.is_blank()) + bottom - top - 4 * screen.sheet.front.rows.size
   expect spare < tui.wrap([Run { text: without_hint }], lines[rule].count("─")).size

@@ -39,7 +39,9 @@ test "the tumble stays on through every other change of layout" {
 }
 
 fn without_rule(screen: Str) -> Text {
-  screen.lines().filter(line => not line.contains("──")).join("\n")
+  lines = screen.lines()
+  rule = reading.rule_row(lines)
+  (lines[..rule] + lines[rule + 1..]).join("\n")
 }
 
 test "v changes no FRONT, no sheet's pages and no plan, and v again undoes it" (

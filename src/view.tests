@@ -10,10 +10,7 @@ import ./reading
 import ./scheme { Scheme }
 
 fn check_screens(layout: Book, size: (Int, Int)) {
-  var text = ""
-  bench.write(layout, piece => text.add(piece))
-  saved = reading.read_saved(text)
-
+  saved = reading.read_saved(bench.text_of(layout))
   screens = flip_through(layout, size)
   sheets = screens.map(screen => screen.sheet)
   binder.check_binding(layout, sheets, saved.title, saved.blanks_line)
