@@ -14,12 +14,34 @@ with Env = FakeEnv.new(),
   Stdout, Console = FakeStdout.new(),
   Terminal = FakeTerminal.new()
 
+// Types the first burst a second after main starts, and each of the others `gap` later.
+fn type_keys(bursts: [Str], gap: Duration = 1s) {
+  for at, keys in bursts { Stdin.after(1s + gap * at, keys) }
+}
+
+// Returns what a terminal would have shown just before the program gave it back.
+fn last_frame() -> Text {
+  var pane = tui.Pane.new(tui.Dimension(Terminal.columns), tui.Dimension(Terminal.rows), 0)
+  _ = pane.push(Stdout.out.cut_bytes("\x1b[?1049l").0)
+  pane.frame(0).text()
+}
+
+fn last_screen() -> reading.Screen { reading.read_screen(last_frame()) }
+
+// Runs main, and ends it with Ctrl-C, which works even while a question is open.
+fn screen_left_by(bursts: [Str]) -> Text {
+  Stdout.out = ""
+  type_keys(bursts, gap: 200ms)
+  Stdin.after(2s + 200ms * bursts.size, "\x03")
+  expect main() == 130
+  last_frame()
+}
+
 test "q quits, and the terminal is put back" {
   // If the q were lost, the program would rightly keep running.
   run_as_written()
   Env.arguments = ["40", "--folding", "quarto", "--nest", "2", "--thin"]
-  Stdin.after(1s, " ")
-  Stdin.after(2s, "q")
+  type_keys([" ", "q"])
   expect main() == 0 and Terminal.mode is :normal
   expect Stdout.out.contains("40 pages · quarto · 2 sheets to a gathering, 1 in the last")
   expect Stdout.out.contains("Sheet 2 of 5")
@@ -27,7 +49,7 @@ test "q quits, and the terminal is put back" {
 
 test "Ctrl-C isn't a success" {
   run_as_written()
-  Stdin.after(1s, "\x03")
+  type_keys(["\x03"])
   expect main() == 130
 }
 
@@ -61,8 +83,7 @@ test "a bad list of sizes is refused with the reason" {
 test "--nest takes a list of sizes" {
   run_as_written()
   Env.arguments = ["100", "--folding", "quarto", "--nest", each("2,3,4", "2, 3, 4")]
-  Stdin.after(1s, "s")
-  Stdin.after(2s, "q")
+  type_keys(["s", "q"])
   expect main() == 0
   binder.check_saved_text(
     Book { pages: 100, folding: :quarto, sizes: [2, 3, 4] },
@@ -73,8 +94,7 @@ test "--nest takes a list of sizes" {
 test "--even starts with the book evened out" {
   run_as_written()
   Env.arguments = ["100", "--folding", "quarto", "--nest", "3,4,5", "--even"]
-  Stdin.after(1s, "s")
-  Stdin.after(2s, "q")
+  type_keys(["s", "q"])
   expect main() == 0
   binder.check_saved_text(
     Book { pages: 100, folding: :quarto, sizes: [3, 4, 5], makeup: :even },
@@ -84,28 +104,16 @@ test "--even starts with the book evened out" {
 
 test "with no page count, it begins by asking for one" {
   run_as_written()
-  Stdin.after(1s, "48\r")
-  Stdin.after(2s, "q")
+  type_keys(["48\r", "q"])
   expect main() == 0 and Stdout.out.contains("How many pages?") and Stdout.out.contains("48 pages")
 }
 
 test "s saves the layout that's on the screen" {
   run_as_written()
-  Stdin.after(1s, "20\rf")
-  Stdin.after(2s, "s")
-  Stdin.after(3s, "q")
+  type_keys(["20\rf", "s", "q"])
   expect main() == 0 and Stdout.out.contains("Saved in this folder as 20pp-folio-nest1.txt")
   expect io.read_text("20pp-folio-nest1.txt").contains("Sheet 5 of 5")
 }
-
-// Returns what a terminal would have shown just before the program gave it back.
-fn last_frame() -> Text {
-  var pane = tui.Pane.new(tui.Dimension(Terminal.columns), tui.Dimension(Terminal.rows), 0)
-  _ = pane.push(Stdout.out.cut_bytes("\x1b[?1049l").0)
-  pane.frame(0).text()
-}
-
-fn last_screen() -> reading.Screen { reading.read_screen(last_frame()) }
 
 test "a line feed accepts the page count, even if it was typed before the program started" {
   run_as_written()
@@ -114,55 +122,43 @@ test "a line feed accepts the page count, even if it was typed before the progra
   expect main() == 130 and last_screen().sheet.title.starts_with("Sheet 1 of 5")
 }
 
-// Types each burst a fifth of a second after the one before, and returns the screen that they
-// leave.
-fn frame_after(bursts: [Str]) -> Text {
-  Stdout.out = ""
-  for at, keys in bursts { Stdin.after(1s + 200ms * at, keys) }
-  Stdin.after(2s + 200ms * bursts.size, "\x03")
-  expect main() == 130
-  last_frame()
-}
-
 test "Alt-f, Alt-b and Alt-q lose no answer and change no book" {
   run_as_written()
   Env.arguments = ["70"]
   typing = "p120\x1bf\x1bb\x1bq"
-  expect reading.read_footer(frame_after([typing])).starts_with("How many pages? 120 Enter")
+  expect reading.read_footer(screen_left_by([typing])).starts_with("How many pages? 120 Enter")
 
-  accepted = frame_after([typing, "\r"])
+  accepted = screen_left_by([typing, "\r"])
   expect accepted.contains("120 pages · octavo") and accepted.contains("Sheet 1 of 8")
-  expect frame_after([typing, "\r", "\x1bf", "\x1bv", "\x1bq"]) == accepted
+  expect screen_left_by([typing, "\r", "\x1bf", "\x1bv", "\x1bq"]) == accepted
 }
 
 test "Alt and any letter leaves the sheet, the plan or a question as it was" {
   run_as_written()
   Env.arguments = ["70", "--nest", "2"]
   keys = each("g21\r", "o", "p120", "n3,4", "g21", "op120")
-  before = frame_after([keys])
+  before = screen_left_by([keys])
   alphabet = "abcdefghijklmnopqrstuvwxyz"
   for letter in "{alphabet}{alphabet.upper_ascii()}é".chars {
-    expect frame_after([keys, "\x1b{letter}"]) == before
+    expect screen_left_by([keys, "\x1b{letter}"]) == before
   }
 
   for other in ["5", "+", "-", " ", "\r", "\n", "\x1b[C"] {
-    expect frame_after([keys, "\x1b{other}"]) == before
+    expect screen_left_by([keys, "\x1b{other}"]) == before
   }
 }
 
 test "Esc, and a letter a moment later, are two keys" {
   run_as_written()
   Env.arguments = ["70"]
-  screen = frame_after(["p120\x1b", "f"])
+  screen = screen_left_by(["p120\x1b", "f"])
   expect screen.contains("70 pages · folio") and screen.contains("Sheet 1 of 18")
 }
 
 test "the file binds into the book that the keys chose, and has the sheet that the terminal shows" {
   run_as_written()
-  Stdin.after(1s, "35\rffn3\rt")
-  Terminal.after(2s, each(80, 150), each(24, 50))
-  Stdin.after(3s, "g30\rs")
-  Stdin.after(4s, "q")
+  type_keys(["35\rffn3\rt", "g30\rs", "q"], gap: 2s)
+  Terminal.after(2s, each(80, 150), each(24, 50))  // This comes between the first two bursts.
   expect main() == 0
 
   text = io.read_text("35pp-quarto-nest3-thin.txt")
@@ -176,8 +172,7 @@ test "the file binds into the book that the keys chose, and has the sheet that t
 test "s works from the plan, and saves the rows that it shows and then the sheets" {
   run_as_written()
   Env.arguments = ["68", "--folding", "folio", "--nest", "4"]
-  Stdin.after(1s, "eos")
-  Stdin.after(2s, "q")
+  type_keys(["eos", "q"])
   expect main() == 0
 
   text = io.read_text("68pp-folio-nest4-even.txt")
@@ -190,8 +185,7 @@ test "s works from the plan, and saves the rows that it shows and then the sheet
 test "--tumble starts with the tumble on, and the saved text shows the same" {
   run_as_written()
   Env.arguments = ["8", "--folding", "quarto", "--tumble"]
-  Stdin.after(1s, "s")
-  Stdin.after(2s, "q")
+  type_keys(["s", "q"])
   expect main() == 0
 
   sheet = last_screen().sheet
@@ -202,7 +196,7 @@ test "--tumble starts with the tumble on, and the saved text shows the same" {
 test "a tumbled octavo shows where its blanks fall" {
   run_as_written()
   Env.arguments = ["14", "--folding", "octavo", "--tumble"]
-  Stdin.after(1s, "q")
+  type_keys(["q"])
   expect main() == 0
 
   sheet = last_screen().sheet
@@ -213,10 +207,7 @@ test "a tumbled octavo shows where its blanks fall" {
 test "each save uses the turn that's chosen" {
   run_as_written()
   Env.arguments = ["68", "--folding", "folio", "--nest", "4", "--even"]
-  Stdin.after(1s, "o\x1b[B\x1b[Bvos")
-  Stdin.after(2s, "s")
-  Stdin.after(3s, "vs")
-  Stdin.after(4s, "q")
+  type_keys(["o\x1b[B\x1b[Bvos", "s", "vs", "q"])
   expect main() == 0 and io.list_names(".").size == 3
 
   layout = Book { pages: 68, folding: :folio, sizes: [4], makeup: :even }
@@ -233,9 +224,7 @@ test "each save uses the turn that's chosen" {
 test "s saves the turn that the plan names" {
   run_as_written()
   Env.arguments = ["68", "--folding", "folio", "--nest", "4", "--even"]
-  Stdin.after(1s, "ovs")
-  Stdin.after(2s, " ")
-  Stdin.after(3s, "q")
+  type_keys(["ovs", " ", "q"])
   expect main() == 0 and io.list_names(".") == ["68pp-folio-nest4-even-tumble.txt"]
   expect last_frame().contains("end over end")
 }
@@ -243,8 +232,7 @@ test "s saves the turn that the plan names" {
 test "a plan that fills a standard terminal names the turn, and keeps every row" {
   run_as_written()
   Env.arguments = ["272", "--tumble"]
-  Stdin.after(1s, "o")
-  Stdin.after(2s, "q")
+  type_keys(["o", "q"])
   expect main() == 0
   expect reading.read_plan(last_frame())?.rows.size == 17 and last_frame().contains("end over end")
 }
@@ -252,8 +240,7 @@ test "a plan that fills a standard terminal names the turn, and keeps every row"
 test "a key that comes right behind s doesn't change what's saved" {
   run_as_written()
   Env.arguments = ["20"]
-  Stdin.after(1s, "sf")
-  Stdin.after(3s, "q")
+  type_keys(["sf", "q"], gap: 2s)
   expect main() == 0 and io.list_names(".") == ["20pp-octavo-nest1.txt"]
 }
 
@@ -261,8 +248,7 @@ test "a save that fails says why, and the program carries on" {
   run_as_written()
   Env.arguments = ["20"]
   Fs.free_bytes = 0
-  Stdin.after(1s, "s")
-  Stdin.after(2s, "q")
+  type_keys(["s", "q"])
   expect main() == 0 and Stdout.out.contains("Not saved: the disk is full")
 }
 
