@@ -19,6 +19,11 @@ fn type_keys(bursts: [Str], gap: Duration = 1s) {
   for at, keys in bursts { Stdin.after(1s + gap * at, keys) }
 }
 
+fn resize_after(time: Duration, columns: Int, rows: Int) {
+  Terminal.after(time, columns, rows)
+  Signals.after(time, :winch)
+}
+
 // Returns what a terminal would have shown just before the program gave it back.
 fn last_frame() -> Text {
   var pane = tui.Pane.new(tui.Dimension(Terminal.columns), tui.Dimension(Terminal.rows), 0)
@@ -108,6 +113,80 @@ test "with no page count, it begins by asking for one" {
   expect main() == 0 and Stdout.out.contains("How many pages?") and Stdout.out.contains("48 pages")
 }
 
+test "Esc at the opening question keeps a book of 16 pages" {
+  run_as_written()
+  screen = reading.read_screen(screen_left_by(["\x1b"]))
+  expect not screen.footer.contains("How many pages?")
+  expect screen.title == "16 pages · octavo · 1 sheet to a gathering"
+  expect screen.sheet.title.starts_with("Sheet 1 of 1 ") and screen.blanks_line == "Blanks none."
+}
+
+test "-f, -n and -t make a mixed book with a thin end" {
+  run_as_written()
+  Env.arguments = ["90", "-f", "quarto", "-n", "2,3,4", "-t"]
+  screen = reading.read_screen(screen_left_by([]))
+  expect screen.title == "90 pages · quarto · 2–4 sheets to a gathering"
+  expect screen.blanks_line == "Blanks 6 at the end: pages 91–96, sheets 10–11."
+
+  shown = reading.plan_in(screen_left_by(["o", "s"]))
+  expect shown.sizes() == [2, 3, 4, 3] and shown.rows[3].middle == (84, 85)
+  expect io.list_names(".") == ["90pp-quarto-mixed-thin.txt"]
+}
+
+test "after -e, + changes the binder's own sizes, and e brings them back" {
+  run_as_written()
+  Env.arguments = ["68", "-f", "folio", "-n", "4", "-e"]
+  even = reading.plan_in(screen_left_by(["o+", "s"]))
+  expect even.sizes() == [5, 4, 4, 4] and even.totals.ends_with(" no blanks")
+  expect io.list_names(".") == ["68pp-folio-nest5-even.txt"]
+
+  own = reading.plan_in(screen_left_by(["o+", "s", "e"]))
+  expect own.sizes() == [5, 5, 5, 5] and own.totals.ends_with(" 12 blanks")
+}
+
+test "a tumbled book of one page has its first blank on that page's back" {
+  run_as_written()
+  Env.arguments = ["1", "-f", "folio", "--tumble"]
+  screen = reading.read_screen(screen_left_by(["b"]))
+  expect screen.title == "1 page · folio · 1 sheet to a gathering"
+  expect screen.blanks_line == "Blanks 3 at the end: pages 2–4, sheet 1."
+  expect screen.footer.starts_with("2 (blank) is on the BACK, upside down, backed by 1, upright.")
+}
+
+test "a shorter terminal drops the hint about t, and then the Blanks line" {
+  run_as_written()
+  (rows, blanks_line): (Int, Text?) = each(
+    (23, "Blanks 58 at the end: pages 71–128, sheets 5–8. Press t for only 10."),
+    (22, "Blanks 58 at the end: pages 71–128, sheets 5–8."),
+    (21, none),
+  )
+
+  Env.arguments = ["70", "-n", "4"]
+  Terminal.columns = 64
+  Terminal.rows = rows
+  screen = reading.read_screen(screen_left_by([]))
+  expect screen.blanks_line == blanks_line
+  expect screen.sheet.steps
+    == [binder.sideways_step, "Make the window larger to see the other steps."]
+}
+
+test "a plan in words becomes a table when the terminal is widened" {
+  run_as_written()
+  Env.arguments = ["70", "-n", "2"]
+  Terminal.columns = 40
+  narrow = screen_left_by(["o\x1b[F"])
+  expect narrow.count("middle") == 3
+
+  lines = narrow.lines()
+  marked = lines.find_where(line => line.contains("▶")) else panic("no row is marked")
+  expect reading.unwrapped(lines[marked..marked + 2])
+    == "▶ Gathering 3: 2 sheets (5–6), pages 65–96, middle 80 and 81, 26 blanks"
+
+  resize_after(1500ms, 80, 24)
+  wide = screen_left_by(["o\x1b[F"])
+  expect wide.contains("Gathering  Size") and reading.plan_in(wide).marked.number == 3
+}
+
 test "s saves the layout that's on the screen" {
   run_as_written()
   type_keys(["20\rf", "s", "q"])
@@ -120,6 +199,23 @@ test "a line feed accepts the page count, even if it was typed before the progra
   if each(false, true) { Stdin.input = copy "70\n".bytes } else { Stdin.after(1s, "70\n") }
   Stdin.after(2s, "\x03")
   expect main() == 130 and last_screen().sheet.title.starts_with("Sheet 1 of 5")
+}
+
+test "a carriage return and a line feed are two Enters, so a refused answer closes its question" {
+  run_as_written()
+  Env.arguments = ["70"]
+  start = screen_left_by([])
+  expect screen_left_by(["p0", "\r\n"]) == start
+}
+
+test "Alt-b and Alt-d replace a word of an answer" {
+  run_as_written()
+  Env.arguments = ["70"]
+  typing = "p120\x1bb\x1bd48"
+  expect reading.read_footer(screen_left_by([typing])).starts_with("How many pages? 48 Enter")
+
+  accepted = screen_left_by([typing, "\r"])
+  expect accepted.contains(" 48 pages · octavo") and accepted.contains("Sheet 1 of 3 ")
 }
 
 test "Alt-f, Alt-b and Alt-q lose no answer and change no book" {
@@ -158,7 +254,7 @@ test "Esc, and a letter a moment later, are two keys" {
 test "the file binds into the book that the keys chose, and has the sheet that the terminal shows" {
   run_as_written()
   type_keys(["35\rffn3\rt", "g30\rs", "q"], gap: 2s)
-  Terminal.after(2s, each(80, 150), each(24, 50))  // This comes between the first two bursts.
+  resize_after(2s, each(80, 150), each(24, 50))  // This comes between the first two bursts.
   expect main() == 0
 
   text = io.read_text("35pp-quarto-nest3-thin.txt")
