@@ -5,6 +5,7 @@ import ./app { App, Prompt, Question }
 import ./book { Book }
 import ./captions
 import ./diagram
+import ./keys
 import ./plan
 import ./plan_view
 import ./scheme { Turn }
@@ -12,26 +13,6 @@ import ./scheme { Turn }
 const message_style = Style { color: :green, bold: true }
 const warning_style = Style { color: :yellow }
 const error_style = Style { color: :red, bold: true }
-
-const moving_keys = [
-  ("←→", "sheet"),
-  ("↑↓", "gathering"),
-  ("g", "go to page"),
-  ("b", "first blank"),
-  ("s", "save"),
-  ("q", "quit"),
-]
-
-// These keep to one row of a standard terminal, since a second would be taken from the sheet.
-const layout_keys = [
-  ("p", "pages"),
-  ("f", "fold"),
-  ("n + -", "nest"),
-  ("v", "tumble"),
-  ("t", "thin end"),
-  ("e", "even out"),
-  ("o", "plan"),
-]
 
 // The words are written to fit this, and are centered under the drawing in a wider window.
 const text_width = 78
@@ -61,7 +42,8 @@ pub fn show(edit state: App) {
     has_help = has_room_for_help(state, columns, all_rows, width)
     ui.column(padding: (margin, 0), () => {
       if state.is_plan_shown { rule_with_turn(state.layout.turn, width) } else { ui.separator() }
-      footer(edit state, width, has_help)
+      is_entered = footer(edit state, width, has_help)
+      keys.handle(edit state, is_entered)
     })
   })
 }
@@ -70,7 +52,11 @@ pub fn show(edit state: App) {
 fn has_room_for_help(state: App, columns: Size, rows: Size, footer_width: Int) -> Bool {
   if not state.is_plan_shown { return true }
 
-  paragraphs: List<List<Run>> = [[status(state)], key_help(moving_keys), key_help(layout_keys)]
+  paragraphs: List<List<Run>> = [
+    [status(state)],
+    key_help(keys.moving_help),
+    key_help(keys.layout_help),
+  ]
   footer_rows = 1 + paragraphs.sum(runs => tui.wrap(runs, max(1, footer_width)).size)
   plan_view.draw(state.layout, state.sheet().gathering, columns, rows - footer_rows) is not none
 }
@@ -128,23 +114,18 @@ fn rule_with_turn(turn: Turn, width: Int) {
 
 // Where it's wide enough this keeps to three rows, so that the drawing doesn't jump when a question
 // opens. Otherwise it takes more, since a cropped number could mislead.
-fn footer(edit state: App, width: Int, has_help: Bool) {
-  if edit state.prompt is some(prompt) {
-    is_submitted = question_rows(edit prompt, width)
-    if is_submitted { state.submit_answer() }
-    if ui.is_pressed(:escape) { state.prompt = none }
-    return
-  }
+fn footer(edit state: App, width: Int, has_help: Bool) -> Bool {
+  if edit state.prompt is some(prompt) { return question_rows(edit prompt, width) }
 
   message = status(state)
   if message.text.is_empty() { ui.label("") } else { ui.styled_text([message]) }
   for _ in 0..status_padding(state, width) { ui.label("") }
   if has_help {
-    ui.styled_text(key_help(moving_keys))
-    ui.styled_text(key_help(layout_keys))
+    ui.styled_text(key_help(keys.moving_help))
+    ui.styled_text(key_help(keys.layout_help))
   }
 
-  handle_keys(edit state)
+  false
 }
 
 // Empty rows make the status as tall as it is with the other turn, so that v never moves the sheet.
@@ -194,10 +175,8 @@ fn question_rows(edit prompt: Prompt, width: Int) -> Bool {
     ui.text(prompt.complaint, style: error_style)
   }
 
-  ui.styled_text(key_help([("Enter", "accept"), ("Esc", "cancel")]))
-
-  // A line feed reads as Ctrl-J. It's how Enter arrives from tmux's number pad, or if typed ahead.
-  ui.is_pressed(:char('j'), mods: :ctrl) or is_submitted
+  ui.styled_text(key_help(keys.question_help))
+  is_submitted
 }
 
 fn thin_end_hint(layout: Book) -> List<Run> {
@@ -216,35 +195,4 @@ fn key_help(keys: [(Str, Str)]) -> List<Run> {
     Run { text: key, style: Style { bold: true } },
     Run { text: " {action}   ", style: Style { dim: true } },
   ])
-}
-
-fn handle_keys(edit state: App) {
-  ui.intercept_keys(_ => {
-    state.save_outcome = none
-    false
-  })
-
-  if ui.is_pressed(:right) or ui.is_pressed(:char(' ')) { state.flip_sheets(1) }
-  if ui.is_pressed(:left) { state.flip_sheets(-1) }
-  if ui.is_pressed(:down) or ui.is_pressed(:page_down) { state.flip_gatherings(1) }
-  if ui.is_pressed(:up) or ui.is_pressed(:page_up) { state.flip_gatherings(-1) }
-  if ui.is_pressed(:home) { state.show_sheet(0) }
-  if ui.is_pressed(:end) { state.show_sheet(state.layout.sheet_count() - 1) }
-  if ui.is_pressed(:char('g')) { state.ask(:page_to_find) }
-  if ui.is_pressed(:char('b')) { state.find_first_blank() }
-  if ui.is_pressed(:char('o')) { state.is_plan_shown = not state.is_plan_shown }
-  if ui.is_pressed(:escape) { state.is_plan_shown = false }
-
-  if ui.is_pressed(:char('p')) { state.ask(:page_count) }
-  if ui.is_pressed(:char('n')) { state.ask(:nesting) }
-  if ui.is_pressed(:char('f')) { state.next_scheme() }
-  if ui.is_pressed(:char('+')) or ui.is_pressed(:char('=')) { state.nest_more(1) }
-  if ui.is_pressed(:char('-')) { state.nest_more(-1) }
-  if ui.is_pressed(:char('t')) { state.toggle_makeup(:thin) }
-  if ui.is_pressed(:char('e')) { state.toggle_makeup(:even) }
-  if ui.is_pressed(:char('v')) { state.toggle_turn() }
-
-  // The view touches no files. It hands over to main, which saves.
-  if ui.is_pressed(:char('s')) { ui.hand_over() }
-  if ui.is_pressed(:char('q')) { ui.quit() }
 }
