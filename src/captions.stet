@@ -1,9 +1,10 @@
-// The words that go with a sheet's drawing. The screen and the saved text share them.
+// The words that go with a sheet's drawing. The screen and the saved text share all of them, so
+// rewording one changes saved files too. Those that only the screen has are in screen_words.stet.
 import extra/tui { Run, Style }
 import ./book { Book, Sheet }
 import ./diagram { corner_mark }
 import ./nesting
-import ./scheme { Fold, Head, Turn }
+import ./scheme { Fold, Turn }
 
 const label_width = 7
 
@@ -54,24 +55,22 @@ pub fn steps(sheet: Sheet) -> List<List<Run>> {
   lines
 }
 
-pub table turn_name(turn: Turn) -> Str {
-  :sideways => "sideways"
-  :tumble   => "end over end"
-}
-
 pub fn turn_step(turn: Turn) -> List<Run> { labeled("Turn", diagram.turn_style, turning(turn)) }
 
-// Each step is as long for one turn as for the other, so that they leave the drawing the same room.
+// Each step has to wrap to as many rows for one turn as for the other, or v would move the sheet.
+// So these two are the same length. `screen_words.answer_padding` lists what else that rests on.
 table turning(turn: Turn) -> Text {
   :sideways => "sideways, like a book's page. The top edge stays on top; {corner_mark} goes right."
   :tumble   => "end over end, top edge to the bottom. The left edge stays on the left."
 }
 
+// These have to be the same length, as in `turning`.
 table starting_position(turn: Turn) -> Text {
   :sideways => "from BACK up with {corner_mark} at the top right"
   :tumble   => "with BACK up and {corner_mark} at the lower left"
 }
 
+// v swaps each fold for its opposite, so these have to be the same length, as in `turning`.
 table motion(fold: Fold) -> Str {
   :right_over_left => "right half over onto the left"
   :left_over_right => "left half over onto the right"
@@ -108,32 +107,6 @@ pub fn blanks(layout: Book) -> List<Run> {
   pages = span("page", layout.pages + 1, layout.last_page())
   sheets = span("sheet", first + 1, last + 1)
   labeled("Blanks", diagram.blank_style, "{layout.blank_count()} at the end: {pages}, {sheets}.")
-}
-
-// Says where a page is on its sheet, and what's on its back. Where the two face opposite ways
-// there's more to say, so "Page" is left out. In a window that's wide enough for the sheet, that
-// answer then needs no more rows than the other turn's.
-pub fn page_answer(layout: Book, page: Int) -> Text {
-  place = layout.locate(page)
-  behind = layout.behind(place)
-  head = layout.folding.head_at(layout.turn, place.panel)
-  other_head = layout.folding.head_at(layout.turn, behind.panel)
-  other = page_name(layout, layout.page_at(behind))
-  start = "{page_name(layout, page)} is on the {place.panel.side.name.upper_ascii()}"
-  if head == other_head {
-    "Page {start}, backed by {other}. Both are {facing(head)}."
-  } else {
-    "{start}, {facing(head)}, backed by {other}, {facing(other_head)}."
-  }
-}
-
-table facing(head: Head) -> Str {
-  :up   => "upright"
-  :down => "upside down"
-}
-
-fn page_name(layout: Book, page: Int) -> Text {
-  if layout.is_blank(page) { "{page} (blank)" } else { "{page}" }
 }
 
 fn labeled(label: Str, style: Style, text: Str) -> List<Run> {

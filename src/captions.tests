@@ -1,5 +1,3 @@
-import ./scheme { Scheme }
-
 const quartos = Book { pages: 35, folding: :quarto, sizes: [3] }
 
 test "the title says when the last gathering is thinner" {
@@ -45,39 +43,6 @@ test "a tumbled sheet is folded from the way that it comes out" {
     "  (2)  left half over onto the right, so 17 lands on 8. It's the spine.",
     "Nest   with 5 on top, spine left: into sheet 1, between 4 and 21.",
   ]
-}
-
-test "the pages of a tumbled leaf are said to face opposite ways" {
-  tumbled = Book { ..quartos, turn: :tumble }
-  expect page_answer(tumbled, 1) == "1 is on the FRONT, upright, backed by 2, upside down."
-  expect page_answer(tumbled, 2) == "2 is on the BACK, upside down, backed by 1, upright."
-}
-
-fn heights(layout: Book, page: Int, width: Size) -> (List<Int>, Int) {
-  sheet = layout.sheet(layout.locate(page).sheet)
-  answer = Run { text: page_answer(layout, page) }
-  (steps(sheet).map(step => Int(tui.wrap(step, width).size)), tui.wrap([answer], width).size)
-}
-
-test "beside a sheet, the tumble's steps take the same rows, and its answer no more" {
-  set_time_limit(120s)
-  power = 10.pow(each(1..=16))
-
-  // The pages around a power of ten have both lengths. None, some or all of them are blank.
-  layout = Book {
-    pages: each(1, power - 1, power - 3, book.max_count),
-    folding: each(Scheme.all),
-    sizes: [power],
-  }
-
-  narrowest = diagram.total_width(layout.folding, diagram.smallest_panel(layout)) - 2
-  for page in power - 7..=power + 2 {
-    for width in min(narrowest, 78)..=79 {
-      sideways = heights(layout, page, width)
-      tumbled = heights(Book { ..layout, turn: :tumble }, page, width)
-      expect tumbled.0 == sideways.0 and tumbled.1 <= sideways.1
-    }
-  }
 }
 
 test "an outermost sheet takes the next one, unless it's alone" {

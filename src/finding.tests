@@ -5,6 +5,7 @@ import ./book { Book, Makeup }
 import ./driver { frame_after, right, screen_after }
 import ./reading
 import ./scheme { Scheme, Turn }
+import ./screen_words
 
 fn name_of(page: reading.Page) -> Text {
   if page.is_blank { "{page.number} (blank)" } else { "{page.number}" }
@@ -35,6 +36,14 @@ test "which page is on the back of page five, and is it upside down?" {
   frame = frame_after("g5\r")
   expect frame.text().contains("Page 5 is on the FRONT, backed by 6. Both are upside down.")
   expect reading.highlighted_pages(frame) == [5, 6]
+}
+
+test "the pages of a tumbled leaf are said to face opposite ways" {
+  tumbled = Book { pages: 35, folding: :quarto, sizes: [3], turn: :tumble }
+  expect screen_words.page_answer(tumbled, 1)
+    == "1 is on the FRONT, upright, backed by 2, upside down."
+  expect screen_words.page_answer(tumbled, 2)
+    == "2 is on the BACK, upside down, backed by 1, upright."
 }
 
 test "b goes to the first blank, if there is one" {

@@ -12,6 +12,7 @@ import ./app { App, SaveOutcome, parse_sizes }
 import ./book { Book, Count }
 import ./saving
 import ./scheme { Scheme }
+import ./screen_words
 import ./view
 
 // The claims on a save keep the binder's files safe, so nothing may get around them.
@@ -53,7 +54,7 @@ const max_read_bytes = 4096
 // A real book is saved at once, but a mistyped page count could go on until the disk is full.
 fn save(layout: Book) -> SaveOutcome {
   name = tasks.cancel_when(() => saving.save(layout), () => offer_to_stop(layout)) catch e {
-    return :failed(if e.reason is :canceled { "you stopped it" } else { "{e.reason}" })
+    return :failed(if e.reason is :canceled { screen_words.stopped_reason } else { "{e.reason}" })
   }
 
   :saved(name)
@@ -63,8 +64,7 @@ fn save(layout: Book) -> SaveOutcome {
 fn offer_to_stop(layout: Book) {
   if tasks.sleep(patience) is not :woke { return }
   discard_typed_keys()
-  sheets = layout.sheet_count().with_noun("sheet")
-  _ = ScreenIo.draw("{clear_screen}Saving {sheets}. Press any key to stop.")
+  _ = ScreenIo.draw("{clear_screen}{screen_words.offer_to_stop(layout)}")
   _ = ScreenIo.read(max_read_bytes)
 }
 

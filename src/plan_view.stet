@@ -3,6 +3,7 @@ import extra/tui { Run, Style }
 import ./book { Book, Gathering }
 import ./captions
 import ./plan { Table }
+import ./screen_words
 
 const mark = "▶ "
 const no_mark = "  "
@@ -94,9 +95,6 @@ fn row_lines(gathering: Gathering, form: Form, is_marked: Bool) -> Lines {
 }
 
 fn more_notice(above: Int, below: Int, columns: Int) -> Lines {
-  var parts = List<Text>()
-  if above > 0 { parts.push("{above} above") }
-  if below > 0 { parts.push("{below} below") }
-  if parts.is_empty() { return [] }
-  tui.wrap([Run { text: "More rows: {parts.join(", ")}", style: more_style }], columns)
+  text = screen_words.more_rows(above, below) else return []
+  tui.wrap([Run { text, style: more_style }], columns)
 }

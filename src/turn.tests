@@ -1,14 +1,16 @@
 // What v changes on the screen, and what it has to leave alone.
 import extra/term_ui as ui
-import extra/tui
+import extra/tui { Run }
 import ./binder
 import ./book { Book }
+import ./captions
 import ./driver {
   Window, down, frame_after, octavos, plan_after, read_after, right, roomy, screen_after,
   sixty_eight_folio, state_after, whole_width,
 }
 import ./reading { turns_named }
 import ./scheme { Scheme }
+import ./screen_words
 
 // The BACK and the steps change, and nothing else does.
 
@@ -161,5 +163,35 @@ test "in any window, both turns put the FRONT and each step in the same place" (
     window.session = ui.Session.new((columns, 14 + rows % 24))
     before = placement(window.frame())
     expect placement(window.press("v")) == before
+  }
+}
+
+fn heights(layout: Book, page: Int, width: Size) -> (List<Int>, Int) {
+  sheet = layout.sheet(layout.locate(page).sheet)
+  answer = Run { text: screen_words.page_answer(layout, page) }
+  (
+    captions.steps(sheet).map(step => Int(tui.wrap(step, width).size)),
+    tui.wrap([answer], width).size,
+  )
+}
+
+test "beside a sheet, the tumble's steps take the same rows, and its answer no more" {
+  set_time_limit(120s)
+  power = 10.pow(each(1..=16))
+
+  // The pages around a power of ten have both lengths. None, some or all of them are blank.
+  layout = Book {
+    pages: each(1, power - 1, power - 3, book.max_count),
+    folding: each(Scheme.all),
+    sizes: [power],
+  }
+
+  narrowest = whole_width(layout) - 2
+  for page in power - 7..=power + 2 {
+    for width in min(narrowest, 78)..=79 {
+      sideways = heights(layout, page, width)
+      tumbled = heights(Book { ..layout, turn: :tumble }, page, width)
+      expect tumbled.0 == sideways.0 and tumbled.1 <= sideways.1
+    }
   }
 }

@@ -9,6 +9,7 @@ import ./keys
 import ./plan
 import ./plan_view
 import ./scheme { Turn }
+import ./screen_words
 
 const message_style = Style { color: :green, bold: true }
 const warning_style = Style { color: :yellow }
@@ -65,10 +66,10 @@ fn has_room_for_help(state: App, columns: Size, rows: Size, footer_width: Int) -
 // other steps are the first to go when there's little room, then the hint about t, then the blanks.
 fn sheet_and_steps(state: App, columns: Size, rows: Size, margin: Size) {
   sheet = state.sheet()
-  notice = Run { text: "Make the window larger to see the other steps.", style: warning_style }
+  notice = Run { text: screen_words.no_room_for_steps, style: warning_style }
   turn_only: List<List<Run>> = [captions.turn_step(sheet.turn), [notice]]
   blanks = captions.blanks(state.layout)
-  blanks_and_hint = blanks + thin_end_hint(state.layout)
+  blanks_and_hint = blanks + screen_words.thin_end_hint(state.layout)
   choices = [
     captions.steps(sheet) + [blanks_and_hint],
     turn_only + [blanks_and_hint],
@@ -87,15 +88,12 @@ fn sheet_and_steps(state: App, columns: Size, rows: Size, margin: Size) {
     })
   }
 
-  ui.text("Make the window larger to see this sheet.", style: warning_style, align: :center)
+  ui.text(screen_words.no_room_for_sheet, style: warning_style, align: :center)
 }
 
 fn plan_rows(state: App, columns: Size, rows: Size) {
-  lines = plan_view.draw(state.layout, state.sheet().gathering, columns, rows) else return ui.text(
-    "Make the window larger to see the plan.",
-    style: warning_style,
-    align: :center,
-  )
+  lines = plan_view.draw(state.layout, state.sheet().gathering, columns, rows)
+    else return ui.text(screen_words.no_room_for_plan, style: warning_style, align: :center)
 
   ui.canvas((edit frame) => {
     for row, line in lines { frame.put_row(0, row, line) }
@@ -104,10 +102,8 @@ fn plan_rows(state: App, columns: Size, rows: Size) {
 
 // The plan has no sheet to show the turn. Naming it in the rule takes no row from the plan.
 fn rule_with_turn(turn: Turn, width: Int) {
-  name = captions.turn_name(turn)
-  phrase = "Sheets turn {name} "
   ui.row(() => {
-    ui.label(if phrase.size <= width { phrase } else { name }, style: diagram.turn_style)
+    ui.label(screen_words.turn_label(turn, width), style: diagram.turn_style)
     ui.column(width: :fill, () => ui.separator())
   })
 }
@@ -128,45 +124,33 @@ fn footer(edit state: App, width: Int, has_help: Bool) -> Bool {
   false
 }
 
-// Empty rows make the status as tall as it is with the other turn, so that v never moves the sheet.
 fn status_padding(state: App, width: Int) -> Int {
-  var turned = copy state
-  turned.toggle_turn()
-  max(0, status_height(turned, width) - status_height(state, width))
+  if state.save_outcome is not none or state.is_plan_shown or not state.is_page_marked { return 0 }
+  screen_words.answer_padding(state.layout, state.page, max(1, width))
 }
-
-fn status_height(state: App, width: Int) -> Int { tui.wrap([status(state)], max(1, width)).size }
 
 fn status(state: App) -> Run {
   match state.save_outcome {
-    some(:saved(name)) => Run { text: "Saved in this folder as {name}", style: message_style }
-    some(:failed(reason)) => Run { text: "Not saved: {reason}", style: error_style }
-    none if state.is_plan_shown => Run {
-      text: "o or Esc goes back to sheet {state.sheet().index + 1}.",
-    }
+    some(:saved(name)) => Run { text: screen_words.saved(name), style: message_style }
+    some(:failed(reason)) => Run { text: screen_words.not_saved(reason), style: error_style }
+    none if state.is_plan_shown => Run { text: screen_words.way_back_to(state.sheet()) }
     none if state.is_page_marked => {
-      Run { text: captions.page_answer(state.layout, state.page), style: message_style }
+      Run { text: screen_words.page_answer(state.layout, state.page), style: message_style }
     }
     none => Run { text: "" }
   }
 }
 
-table wording(question: Question) -> Str {
-  :page_count   => "How many pages?"
-  :nesting      => "How many sheets nest in each gathering?"
-  :page_to_find => "Go to which page?"
-}
-
 // Returns true when Enter is pressed.
 fn question_rows(edit prompt: Prompt, width: Int) -> Bool {
-  question = wording(prompt.question)
+  question = screen_words.question(prompt.question)
   fits_one_row = question.size + 1 + answer_width <= width
   if not fits_one_row { ui.text(question, style: message_style) }
 
   var is_submitted = false
   ui.row(gap: 1, () => {
     if fits_one_row { ui.label(question, style: message_style) }
-    example = if prompt.question is :nesting { "such as 4 or 2,3,4" } else { "" }
+    example = screen_words.example_answer(prompt.question)
     is_submitted = ui.text_input("answer", edit prompt.typed, placeholder: example)
   })
 
@@ -177,17 +161,6 @@ fn question_rows(edit prompt: Prompt, width: Int) -> Bool {
 
   ui.styled_text(key_help(keys.question_help))
   is_submitted
-}
-
-fn thin_end_hint(layout: Book) -> List<Run> {
-  fewest = Book { ..layout, makeup: :thin }.blank_count()
-  if fewest == layout.blank_count() { return [] }
-  [
-    Run {
-      text: " Press t for {if fewest == 0 { "none" } else { "only {fewest}" }}.",
-      style: Style { dim: true },
-    },
-  ]
 }
 
 fn key_help(keys: [(Str, Str)]) -> List<Run> {
