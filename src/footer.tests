@@ -1,6 +1,6 @@
 // What the footer says, and that it says all of it in a narrow window.
 import ./book { Book }
-import ./driver { Window, frame_after, list_of, octavos, read_after, right, roomy }
+import ./driver { Window, frame_after, list_of, octavos, read_after, right, roomy, state_after }
 import ./reading
 
 test "a save's outcome is shown until the next key" {
@@ -38,5 +38,15 @@ test "the end of a long list stays in sight while it's typed" {
   for count in [3, 4, 5, 6, 10, 11, 20, 50] {
     footer = reading.read_footer(frame_after("n{list_of(count)}", size: (columns, 24)).text())
     expect footer.contains("{count + 99},{count + 100} Enter accept")
+  }
+}
+
+test "the footer is drawn as tall as it's measured" {
+  typed = each("", "b", "bv", "o", "n", "n3,0\r")
+  state = state_after(typed)
+  for columns in 24..=80 {
+    lines = frame_after(typed, size: (columns, 40)).text().lines()
+    width = columns - 2  // There's a margin on each side.
+    expect Footer.new(state, width, has_help: true).height() == 40 - reading.rule_row(lines)
   }
 }

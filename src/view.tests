@@ -1,13 +1,13 @@
 // The screen as a whole: a book can be bound from it, and its parts have room for each other.
 import ./bench
 import ./binder
-import ./book { Makeup }
+import ./book { Book, Makeup }
 import ./driver {
   end, flip_through, frame_after, list_of, octavos, screen_after, sixty_eight_folio,
 }
 import ./nesting
 import ./reading
-import ./scheme { Scheme }
+import ./scheme { Scheme, Turn }
 
 fn check_screens(layout: Book, size: (Int, Int)) {
   saved = reading.read_saved(bench.text_of(layout))
