@@ -1,7 +1,5 @@
 // A sheet is shown whole with its turn, or not at all, and the words under it give way in order.
-import extra/tui { Run }
 import ./binder
-import ./book { Book }
 import ./driver { end, frame_after, octavos, read_after, roomy, screen_after, whole_width }
 import ./reading { Screen }
 import ./scheme { Scheme, Turn }

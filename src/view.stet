@@ -1,16 +1,14 @@
-// What the screen shows, and what each key does.
+// Lays out the screen: the titles, then the sheet or the plan, and then the footer.
 import extra/term_ui as ui
-import extra/tui { Run, Style }
+import extra/tui { Style }
 import ./app { App }
 import ./captions
-import ./diagram
 import ./footer { Footer }
 import ./keys
 import ./plan
 import ./plan_view
 import ./screen_words
-
-const warning_style = Style { color: :yellow }
+import ./sheet_view
 
 // The words are written to fit this, and are centered under the drawing in a wider window.
 const text_width = 78
@@ -29,9 +27,9 @@ pub fn show(edit state: App) {
     margin = max(1, (columns - text_width) / 2)
     width = max(1, columns - 2 * margin)
     ui.with_size((_, rows) => if state.is_plan_shown {
-      plan_rows(state, columns, rows)
+      show_plan(state, columns, rows)
     } else {
-      sheet_and_steps(state, columns, rows, margin)
+      show_sheet(state, columns, rows, margin, width)
     })
 
     ui.column(padding: (margin, 0), () => {
@@ -50,40 +48,22 @@ fn choose_footer(state: App, columns: Size, rows: Size, width: Size) -> Footer {
   if lines is none { Footer.new(state, width, has_help: false) } else { whole }
 }
 
-// A sheet is drawn whole and with its turn, or not at all, since a cropped one could mislead. The
-// other steps are the first to go when there's little room, then the hint about t, then the blanks.
-fn sheet_and_steps(state: App, columns: Size, rows: Size, margin: Size) {
-  sheet = state.sheet()
-  notice = Run { text: screen_words.no_room_for_steps, style: warning_style }
-  turn_only: List<List<Run>> = [captions.turn_step(sheet.turn), [notice]]
-  blanks = captions.blanks(state.layout)
-  blanks_and_hint = blanks + screen_words.thin_end_hint(state.layout)
-  choices = [
-    captions.steps(sheet) + [blanks_and_hint],
-    turn_only + [blanks_and_hint],
-    turn_only + [blanks],
-    turn_only,
-  ]
+fn show_sheet(state: App, columns: Size, rows: Size, margin: Size, width: Size) {
+  fitted = sheet_view.fit(state.layout, state.sheet(), columns, rows, width)
+    else return warn(screen_words.no_room_for_sheet)
 
-  for steps in choices {
-    lines = steps.flat_map(step => tui.wrap(step, max(1, columns - 2 * margin)))
-    room = Size.of(rows - lines.size) else continue
-    size = diagram.fit(state.layout, columns, room) else continue
-    drawing = diagram.draw(state.layout, sheet, size, state.marked_pages())
-    return ui.canvas((edit frame) => {
-      frame.put_frame((columns - drawing.columns) / 2, (room - drawing.rows) / 2, drawing)
-      for row, line in lines { frame.put_row(margin, room + row, line) }
-    })
-  }
-
-  ui.text(screen_words.no_room_for_sheet, style: warning_style, align: :center)
+  ui.canvas((edit frame) => fitted.draw(edit frame, state.layout, state.marked_pages(), margin))
 }
 
-fn plan_rows(state: App, columns: Size, rows: Size) {
+fn show_plan(state: App, columns: Size, rows: Size) {
   lines = plan_view.draw(state.layout, state.sheet().gathering, columns, rows)
-    else return ui.text(screen_words.no_room_for_plan, style: warning_style, align: :center)
+    else return warn(screen_words.no_room_for_plan)
 
   ui.canvas((edit frame) => {
     for row, line in lines { frame.put_row(0, row, line) }
   })
+}
+
+fn warn(notice: Str) {
+  ui.text(notice, style: sheet_view.warning_style, align: :center)
 }
