@@ -16,7 +16,8 @@ type Row =
   | rule
   | labeled_rule(Text)
   | empty
-  | words(List<Run>)      // Only these wrap.
+  | words(List<Run>)
+  | banner(Run)           // Its style fills its rows, and not just its words.
   | answer(label: Text?)  // The field that the binder types in.
 
 // The same rows are measured and drawn, so a new one is added in just one place.
@@ -42,6 +43,7 @@ pub fn Footer.new(state: App, width: Size, has_help: Bool) -> Footer {
 pub fn Footer.height(self) -> Int {
   @rows.sum(row => match row {
     :words(runs) => tui.wrap(runs, @width).size
+    :banner(run) => max(1, tui.wrap([run], @width).size)  // An empty one still takes a row.
     :rule | :labeled_rule(_) | :empty | :answer(_) => 1
   })
 }
@@ -58,6 +60,7 @@ pub fn Footer.show(take self, edit prompt: Prompt?) -> Bool {
       })
       :empty => ui.label("")
       :words(runs) => ui.styled_text(runs)
+      :banner(run) => ui.text(run.text, style: run.style)
       :answer(label) => if edit prompt is some(open) { is_entered = answer_field(label, edit open) }
     }
   }
@@ -88,14 +91,12 @@ fn question_rows(prompt: Prompt, width: Size) -> List<Row> {
   var rows: List<Row> = if fits_one_row {
     [:answer(question)]
   } else {
-    [message(question, message_style), :answer(none)]
+    [:banner(Run { text: question, style: message_style }), :answer(none)]
   }
 
   // An empty row is kept for the complaint only where that holds the footer to three rows.
-  if not prompt.complaint.is_empty() {
-    rows.push(message(prompt.complaint, error_style))
-  } else if fits_one_row {
-    rows.push(:empty)
+  if fits_one_row or not prompt.complaint.is_empty() {
+    rows.push(:banner(Run { text: prompt.complaint, style: error_style }))
   }
 
   rows.push(key_help(keys.question_help))
