@@ -1,8 +1,8 @@
 // What the binder is looking at, and the ways to move around. This knows nothing about the screen.
 import ./book { Book, Count, Makeup, Sheet, max_count }
+import ./folding { Folding, Turn }
 import ./nesting { Sizes, max_sizes }
 import ./paper
-import ./scheme { Scheme, Turn }
 
 pub type Question = page_count | nesting | page_to_find
 
@@ -137,11 +137,11 @@ fn App.change_layout(edit self, layout: Book) {
   @layout = layout
 }
 
-pub fn App.next_scheme(edit self) {
+pub fn App.next_folding(edit self) {
   claim never panics
   claim keeps_place(old self, self)
 
-  folding: Scheme = match @layout.folding {
+  folding: Folding = match @layout.folding {
     :folio => :quarto
     :quarto => :octavo
     :octavo => :folio

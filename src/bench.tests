@@ -1,9 +1,9 @@
 import crc
 import ./binder
 import ./book { Count, Makeup }
+import ./folding { Folding, Turn }
 import ./nesting
 import ./reading
-import ./scheme { Scheme, Turn }
 
 pub fn text_of(layout: Book) -> Text {
   var text = ""
@@ -13,7 +13,7 @@ pub fn text_of(layout: Book) -> Text {
 
 test "a book that's bound from the text reads in order, upright, with no spare paper" {
   set_time_limit(120s)
-  folding = each(Scheme.all)
+  folding = each(Folding.all)
   sizes: nesting.Sizes = each([1], [2], [3], [5], [3, 1], [1, 3, 2])
   makeup = each(Makeup.all)
   turn = each(Turn.all)
@@ -46,7 +46,7 @@ test "any sheet of any book folds into its own pages" (layout: Book, choice: Siz
 }
 
 test "the text begins with the book and its blanks, and fits 80 columns" {
-  layout = Book { pages: 999, folding: each(Scheme.all), sizes: [2], turn: each(Turn.all) }
+  layout = Book { pages: 999, folding: each(Folding.all), sizes: [2], turn: each(Turn.all) }
   lines = text_of(layout).lines().map(line => copy line)
   expect lines[0] == "999 pages · {layout.folding.name} · 2 sheets to a gathering"
   expect lines[1].starts_with("Blanks {layout.blank_count()} at the end: ")
@@ -79,7 +79,7 @@ test "the plan's columns line up when an early gathering is far thicker than the
   expect read.map(row => row.sheets) == [(1, 124_990), (124_991, 124_999), (125_000, 125_000)]
 }
 
-fn checksum(folding: Scheme, turn: Turn) -> u32 {
+fn checksum(folding: Folding, turn: Turn) -> u32 {
   layouts = Makeup.all.map(makeup => Book { pages: 70, folding, sizes: [1, 3, 2], makeup, turn })
   crc.crc32(0, layouts.map(layout => text_of(layout)).join(""))
 }

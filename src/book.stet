@@ -1,9 +1,9 @@
 // A book's sheets and gatherings, and which of its pages go on each.
 //
 // Sheets and gatherings are indexed from 0, and pages are numbered from 1, as they're printed.
+import ./folding { Folding, Panel, Turn }
 import ./nesting { Sizes }
 import ./paper
-import ./scheme { Panel, Scheme, Turn }
 import ./shares { Shares }
 
 // The spec sets no upper limit. This one only keeps the arithmetic in range.
@@ -19,7 +19,7 @@ pub type Makeup =
 // What the binder chooses. Everything else follows from it.
 pub data Book {
   pages: Count,
-  folding: Scheme,
+  folding: Folding,
   sizes: Sizes,
   makeup: Makeup = :full,
   turn: Turn = :sideways,
@@ -27,7 +27,7 @@ pub data Book {
 
 // A sheet, and its place in the nest that makes up its gathering.
 pub data Sheet {
-  folding: Scheme,
+  folding: Folding,
   turn: Turn,
   index: Int,
   gathering: Int,

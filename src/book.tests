@@ -1,5 +1,5 @@
 // Returns the pages on one side of a sheet, a row at a time.
-fn Book.side(self, sheet: Int, side: scheme.Side) -> List<Int> {
+fn Book.side(self, sheet: Int, side: folding.Side) -> List<Int> {
   var pages = List<Int>()
   for row in 0..@folding.rows {
     for column in 0..@folding.columns {
@@ -67,14 +67,14 @@ test "evening out keeps the gatherings, and shares the sheets that are needed, t
 }
 
 test "pages that fill their gatherings get no blanks" {
-  book = Book { pages: 96, folding: each(Scheme.all), sizes: [each(1, 2, 3)] }
+  book = Book { pages: 96, folding: each(Folding.all), sizes: [each(1, 2, 3)] }
   expect book.blank_count() == 0 and book.sheets_with_blanks() is none
 }
 
 test "the ends of the largest and the smallest books can be found" {
   book = Book {
     pages: each(1, max_count),
-    folding: each(Scheme.all),
+    folding: each(Folding.all),
     sizes: List.filled(each(1, nesting.max_sizes), each(1, 3, max_count - 1, max_count)),
     makeup: each(Makeup.all),
   }

@@ -3,8 +3,8 @@
 import extra/tui { Run, Style }
 import ./book { Book, Sheet }
 import ./diagram { corner_mark }
+import ./folding { Fold, Turn }
 import ./nesting
-import ./scheme { Fold, Turn }
 
 const label_width = 7
 

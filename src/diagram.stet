@@ -1,7 +1,7 @@
 // Draws the front and the back of a sheet side by side, with the turn between them.
 import extra/tui { Frame, Style }
 import ./book { Book, Sheet }
-import ./scheme { Head, Panel, Scheme, Side, Turn }
+import ./folding { Folding, Head, Panel, Side, Turn }
 
 // Marks the same corner of the paper on both sides, so that a wrong turn is easy to see.
 pub const corner_mark = "●"
@@ -58,14 +58,14 @@ pub fn fit(layout: Book, columns: Size, rows: Size) -> PanelSize? {
   PanelSize { width: min(widest, page_shaped_panel(layout, height).width), height }
 }
 
-fn side_width(folding: Scheme, size: PanelSize) -> Int { folding.columns * (size.width + 1) + 1 }
+fn side_width(folding: Folding, size: PanelSize) -> Int { folding.columns * (size.width + 1) + 1 }
 
-pub fn total_width(folding: Scheme, size: PanelSize) -> Int {
+pub fn total_width(folding: Folding, size: PanelSize) -> Int {
   2 * (margin + side_width(folding, size)) + gutter_width
 }
 
 // The first row has the sides' titles.
-pub fn total_height(folding: Scheme, size: PanelSize) -> Int {
+pub fn total_height(folding: Folding, size: PanelSize) -> Int {
   1 + folding.rows * (size.height + 1) + 1
 }
 
@@ -108,7 +108,7 @@ pub fn draw(layout: Book, sheet: Sheet, size: PanelSize, highlighted: [Int] = []
 }
 
 // One side of the sheet, and where its top left corner is in the frame.
-type Grid { folding: Scheme, turn: Turn, side: Side, size: PanelSize, left: Int, top: Int }
+type Grid { folding: Folding, turn: Turn, side: Side, size: PanelSize, left: Int, top: Int }
 
 // These give the line before a column or a row. One past the last is the far edge of the sheet.
 fn Grid.x(self, column: Int) -> Int { @left + column * (@size.width + 1) }

@@ -3,8 +3,8 @@ import extra/tui
 import ./binder
 import ./book { Book, Makeup }
 import ./driver { frame_after, right, screen_after }
+import ./folding { Folding, Turn }
 import ./reading
-import ./scheme { Scheme, Turn }
 import ./screen_words
 
 fn name_of(page: reading.Page) -> Text {
@@ -62,7 +62,7 @@ test "a page that was asked for is followed through changes, until the binder fl
 test "going to each page of a book tells truly where it is and what's on its back" {
   layout = Book {
     pages: 53,
-    folding: each(Scheme.all),
+    folding: each(Folding.all),
     sizes: [each(1, 3)],
     makeup: each(Makeup.all),
     turn: each(Turn.all),
@@ -75,7 +75,7 @@ test "going to each page of a book tells truly where it is and what's on its bac
 test "the answers are also true in the middle and at the end of a very long book" {
   layout = Book {
     pages: each(9001, book.max_count),
-    folding: each(Scheme.all),
+    folding: each(Folding.all),
     sizes: [each(3, book.max_count)],
     turn: each(Turn.all),
   }

@@ -4,9 +4,9 @@ import ./binder
 import ./book { Book }
 import ./driver { Window, down, end, home, left, octavos, right, up }
 import ./finding
+import ./folding { Folding, Turn }
 import ./plan_view
 import ./reading { turns_named }
-import ./scheme { Scheme, Turn }
 import ./wanted
 
 type SmallCount = Int where 1 <= it <= 70
@@ -119,7 +119,7 @@ fn Model.act(edit self, action: Action) {
     :set_sizes(first, second, third) => @layout.sizes = [first, second, third]
     :nest_more(_) => @step_sizes(1)
     :nest_fewer => if not @layout.sizes.has(1) { @step_sizes(-1) }
-    :next_folding => @layout.folding = Scheme.all[(Int(@layout.folding) + 1) % 3]
+    :next_folding => @layout.folding = Folding.all[(Int(@layout.folding) + 1) % 3]
     :toggle_thin => @layout.makeup = if @layout.makeup is :thin { :full } else { :thin }
     :toggle_even => @layout.makeup = if @layout.makeup is :even { :full } else { :even }
     :toggle_turn => @layout.turn = Turn.all[1 - Int(@layout.turn)]

@@ -4,8 +4,8 @@ import ./driver {
   down, end, frame_after, home, left, octavos, plan_after, read_after, right, screen_after,
   sixty_eight_folio, state_after, up,
 }
+import ./folding { Folding }
 import ./reading { PlanRow }
-import ./scheme { Scheme }
 
 // Moving around
 
@@ -19,7 +19,7 @@ test "the arrows flip through sheets and gatherings, and stop at the ends" {
 
 test "the largest book can be flipped through" {
   keys = "p{book.max_count}\rn{book.max_count - each(0, 1)}\r++{end}{down}g{book.max_count}\r"
-  screen = frame_after(keys, Book { ..octavos, folding: each(Scheme.all) }, (200, 40)).text()
+  screen = frame_after(keys, Book { ..octavos, folding: each(Folding.all) }, (200, 40)).text()
   expect screen.contains("Page {book.max_count} is on") and screen.contains("turn over")
 }
 
@@ -59,7 +59,7 @@ test "the plan stays open until a jump is made, and Esc closes a question first"
 
 // Changing the layout
 
-test "f goes round the schemes, and stays at the same part of the book" {
+test "f goes round the foldings, and stays at the same part of the book" {
   expect screen_after("{down}f").contains("Sheet 9 of 18 · gathering 5 of 9 (pages 33–40)")
   expect screen_after("ff").contains("· quarto ·")
   expect screen_after("{down}fff") == screen_after(down)

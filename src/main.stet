@@ -10,8 +10,8 @@ import terminal
 import extra/term_ui as ui
 import ./app { App, SaveOutcome, parse_sizes }
 import ./book { Book, Count }
+import ./folding { Folding }
 import ./saving
-import ./scheme { Scheme }
 import ./screen_words
 import ./view
 
@@ -21,11 +21,11 @@ claim never uses files except [saving.save]
 // Shows where a book's pages fall on folded sheets. Keys can change all of these once it's running.
 data Options {
   pages: Count?,
-  folding: Scheme = :octavo,  // how each sheet is folded
-  nest: Text = "1",           // how many sheets nest in each gathering, as in 4 or 2,3,4
-  thin: Bool,                 // leave spare sheets out of the last gathering
-  even: Bool,                 // leave them out, and share the others evenly among the gatherings
-  tumble: Bool,               // turn each sheet end over end between its sides, not sideways
+  folding: Folding = :octavo,  // how each sheet is folded
+  nest: Text = "1",            // how many sheets nest in each gathering, as in 4 or 2,3,4
+  thin: Bool,                  // leave spare sheets out of the last gathering
+  even: Bool,                  // leave them out, and share the others evenly among the gatherings
+  tumble: Bool,                // turn each sheet end over end between its sides, not sideways
 } where not (thin and even), "--thin and --even can't be used together"
 
 Options is cli.Cli {

@@ -1,9 +1,9 @@
 // What happens to real paper when it's folded. The claims about layouts are made in these terms.
 //
-// This knows a scheme's size and its folds, and nothing about where its pages go. Keep it that way,
-// or a slip in a layout could hide from the proofs.
+// This knows a folding's size and its folds, and nothing about where its pages go. Keep it that
+// way, or a slip in a layout could hide from the proofs.
 import ./book { Sheet }
-import ./scheme { Fold, Head, Panel, Scheme, Turn }
+import ./folding { Fold, Folding, Head, Panel, Turn }
 
 // Where one panel is, in a sheet that lies partly folded on the bench.
 pub spec data Spot {
@@ -20,7 +20,7 @@ pub spec data Spot {
 }
 
 // The sheet has been turned over from its front, so the front is mirrored underneath.
-pub spec fn laid_back_up(folding: Scheme, turn: Turn, panel: Panel) -> Spot {
+pub spec fn laid_back_up(folding: Folding, turn: Turn, panel: Panel) -> Spot {
   as_drawn = Spot {
     columns: folding.columns,
     rows: folding.rows,
@@ -70,27 +70,27 @@ pub spec fn folded(spot: Spot, fold: Fold) -> Spot {
   }
 }
 
-pub spec fn after_folds(folding: Scheme, turn: Turn, count: Int, panel: Panel) -> Spot {
+pub spec fn after_folds(folding: Folding, turn: Turn, count: Int, panel: Panel) -> Spot {
   if count < 1 or count > folding.fold_count { return laid_back_up(folding, turn, panel) }
   folded(after_folds(folding, turn, count - 1, panel), folding.fold(turn, count))
 }
 
 // The folded sheet lies face down, so it reads from the bench upward, two pages to a leaf.
-pub spec fn place_in_folded_sheet(folding: Scheme, turn: Turn, panel: Panel) -> Int {
+pub spec fn place_in_folded_sheet(folding: Folding, turn: Turn, panel: Panel) -> Int {
   spot = after_folds(folding, turn, folding.fold_count, panel)
   2 * spot.layer + if spot.faces_up { 2 } else { 1 }
 }
 
 // A book that's lying face down has its head away from the binder if its spine is on the right, and
 // toward the binder if it's on the left.
-pub spec fn ends_upright(folding: Scheme, turn: Turn, panel: Panel, head: Head) -> Bool {
+pub spec fn ends_upright(folding: Folding, turn: Turn, panel: Panel, head: Head) -> Bool {
   points_away = after_folds(folding, turn, folding.fold_count, panel).is_inverted == (head is :down)
   points_away == (folding.fold(turn, folding.fold_count) is :right_over_left)
 }
 
 // The folds leave a packet the size of one page. The last leaves its spine on the right, or on the
 // left if the sheet was tumbled.
-pub proof fn folds_make_a_booklet(folding: Scheme, turn: Turn, panel: Panel) {
+pub proof fn folds_make_a_booklet(folding: Folding, turn: Turn, panel: Panel) {
   claim after_folds(folding, turn, folding.fold_count, panel).columns == 1
   claim after_folds(folding, turn, folding.fold_count, panel).rows == 1
   claim 2 * after_folds(folding, turn, folding.fold_count, panel).layers == folding.pages_per_sheet
@@ -98,25 +98,25 @@ pub proof fn folds_make_a_booklet(folding: Scheme, turn: Turn, panel: Panel) {
     == if turn is :sideways { Fold.right_over_left } else { Fold.left_over_right }
 }
 
-pub spec fn are_stacked(folding: Scheme, turn: Turn, folds: Int, a: Panel, b: Panel) -> Bool {
+pub spec fn are_stacked(folding: Folding, turn: Turn, folds: Int, a: Panel, b: Panel) -> Bool {
   spot_a = after_folds(folding, turn, folds, a)
   spot_b = after_folds(folding, turn, folds, b)
   spot_a.column == spot_b.column and spot_a.row == spot_b.row
 }
 
-pub spec fn are_back_to_back(folding: Scheme, turn: Turn, a: Panel, b: Panel) -> Bool {
+pub spec fn are_back_to_back(folding: Folding, turn: Turn, a: Panel, b: Panel) -> Bool {
   a.side != b.side and are_stacked(folding, turn, 0, a, b)
 }
 
 // Of two panels that are next to each other: this fold is the one that bends the paper between
 // them.
-pub spec fn is_creased_by(folding: Scheme, turn: Turn, number: Int, a: Panel, b: Panel) -> Bool {
+pub spec fn is_creased_by(folding: Folding, turn: Turn, number: Int, a: Panel, b: Panel) -> Bool {
   are_stacked(folding, turn, number, a, b) and not are_stacked(folding, turn, number - 1, a, b)
 }
 
 // Both panels are in sight before this fold, and it lays the first face to face on the second.
 pub spec fn lands_on(
-  folding: Scheme,
+  folding: Folding,
   turn: Turn,
   number: Int,
   moving: Panel,

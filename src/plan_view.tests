@@ -2,8 +2,8 @@
 import ./binder
 import ./book { Makeup }
 import ./driver { end, flip_through, frame_after, octavos, plan_after, screen_after }
+import ./folding { Folding }
 import ./reading { PlanRow, ShownPlan }
-import ./scheme { Scheme }
 import ./wanted
 
 // The rows have to be true and have no gaps, and the rest of the book has to be accounted for.
@@ -35,7 +35,13 @@ pub fn check_plan(layout: Book, sheet_in_view: Int, shown: ShownPlan) {
 }
 
 test "the plan on the screen is the plan of the sheets on the screen, once they're bound" {
-  layout = Book { pages: 75, folding: each(Scheme.all), sizes: [1, 3, 2], makeup: each(Makeup.all) }
+  layout = Book {
+    pages: 75,
+    folding: each(Folding.all),
+    sizes: [1, 3, 2],
+    makeup: each(Makeup.all),
+  }
+
   bound = binder.plan_of(flip_through(layout, (80, 24)).map(screen => screen.sheet))
   shown = plan_after("o", layout, each((80, 24), (36, 50)))
   expect shown.rows == bound and shown.totals == binder.totals_of(bound)

@@ -1,7 +1,7 @@
 // Reads a sheet's drawing and its steps off the screen or the saved text, for the tests. It goes by
 // the lines and marks alone, so the drawing can be of any size and in any position.
 import extra/tui { Frame }
-import ./scheme { Turn }
+import ./folding { Turn }
 
 pub data Page { number: Int, is_upright: Bool, is_blank: Bool }
 

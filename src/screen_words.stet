@@ -3,7 +3,7 @@
 import extra/tui { Run, Style }
 import ./app { Question }
 import ./book { Book, Sheet }
-import ./scheme { Head, Turn }
+import ./folding { Head, Turn }
 
 pub const no_room_for_steps = "Make the window larger to see the other steps."
 pub const no_room_for_sheet = "Make the window larger to see this sheet."

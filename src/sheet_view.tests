@@ -1,8 +1,8 @@
 // A sheet is shown whole with its turn, or not at all, and the words under it give way in order.
 import ./binder
 import ./driver { end, frame_after, octavos, read_after, roomy, screen_after, whole_width }
+import ./folding { Folding, Turn }
 import ./reading { Screen }
-import ./scheme { Scheme, Turn }
 
 // A window may drop every step but the turn, or the whole sheet, but only if it says so.
 fn check_window(keys: Str, layout: Book, size: (Int, Int), whole: Screen) {
@@ -43,7 +43,7 @@ fn check_blanks_stay(text: Str, screen: Screen, whole_line: Str) {
 
 test "the size of the window never changes what a sheet says" {
   set_time_limit(120s)
-  layout = Book { pages: 100, folding: each(Scheme.all), sizes: [3], turn: each(Turn.all) }
+  layout = Book { pages: 100, folding: each(Folding.all), sizes: [3], turn: each(Turn.all) }
 
   // A question or an answer in the footer can leave less room for the sheet.
   keys = each(end, "g", "b")
@@ -121,7 +121,7 @@ test "a thin last gathering is offered only when it saves blanks" {
 }
 
 test "t leaves as many blanks as the screen offered" {
-  folding = each(Scheme.all)
+  folding = each(Folding.all)
   for pages in 1..=3 * folding.pages_per_sheet {
     layout = Book { pages, folding, sizes: [3] }
     full = read_after("", layout).blanks_line else panic("there's room for the blanks")

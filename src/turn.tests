@@ -8,8 +8,8 @@ import ./driver {
   Window, down, frame_after, octavos, plan_after, read_after, right, roomy, screen_after,
   sixty_eight_folio, state_after, whole_width,
 }
+import ./folding { Folding }
 import ./reading { turns_named }
-import ./scheme { Scheme }
 import ./screen_words
 
 // The BACK and the steps change, and nothing else does.
@@ -119,7 +119,7 @@ fn placement(frame: tui.Frame) -> (List<List<Char>>, List<Int?>) {
 
 test "v neither moves nor resizes the FRONT, however the steps wrap" {
   set_time_limit(120s)
-  layout = Book { ..octavos, folding: each(Scheme.all) }
+  layout = Book { ..octavos, folding: each(Folding.all) }
   rows = each(20, 24, 30)
   for columns in 30..=90 {
     size = (columns, rows)
@@ -182,7 +182,7 @@ test "beside a sheet, the tumble's steps take the same rows, and its answer no m
   // The pages around a power of ten have both lengths. None, some or all of them are blank.
   layout = Book {
     pages: each(1, power - 1, power - 3, book.max_count),
-    folding: each(Scheme.all),
+    folding: each(Folding.all),
     sizes: [power],
   }
 

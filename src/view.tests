@@ -5,9 +5,9 @@ import ./book { Book, Makeup }
 import ./driver {
   end, flip_through, frame_after, list_of, octavos, screen_after, sixty_eight_folio,
 }
+import ./folding { Folding, Turn }
 import ./nesting
 import ./reading
-import ./scheme { Scheme, Turn }
 
 fn check_screens(layout: Book, size: (Int, Int)) {
   saved = reading.read_saved(bench.text_of(layout))
@@ -23,7 +23,7 @@ fn check_screens(layout: Book, size: (Int, Int)) {
 
 test "a book that's bound from the screen reads in order, and the saved text has the same sheets" {
   set_time_limit(120s)
-  folding = each(Scheme.all)
+  folding = each(Folding.all)
   sizes: nesting.Sizes = each([1], [2], [3], [1, 3, 2])
   makeup = each(Makeup.all)
   turn = each(Turn.all)
@@ -38,7 +38,7 @@ test "a book that's bound from the screen reads in order, and the saved text has
 
 test "a standard terminal shows a whole sheet, its steps and the keys" {
   (keys, sign) = each(("", "turn over"), ("v", "over end"))
-  screen = screen_after(keys, Book { ..octavos, pages: 9999, folding: each(Scheme.all) })
+  screen = screen_after(keys, Book { ..octavos, pages: 9999, folding: each(Folding.all) })
   expect [
     "FRONT",
     "BACK",
@@ -57,7 +57,7 @@ test "a standard terminal shows a whole sheet, its steps and the keys" {
 test "a standard terminal has room for everything about any page of a long book" {
   layout = Book {
     pages: 9001,
-    folding: each(Scheme.all),
+    folding: each(Folding.all),
     sizes: [each(1, 12)],
     turn: each(Turn.all),
   }

@@ -1,10 +1,10 @@
 // The three ways to fold a sheet, and where they put the pages of a sheet that's folded by itself.
 import ./paper
 
-pub table Scheme | columns: Size | rows: Size | fold_count: Size | pages_per_sheet: Size {
-  folio          | 2             | 1          | 1                | 4
-  quarto         | 2             | 2          | 2                | 8
-  octavo         | 4             | 2          | 3                | 16
+pub table Folding | columns: Size | rows: Size | fold_count: Size | pages_per_sheet: Size {
+  folio           | 2             | 1          | 1                | 4
+  quarto          | 2             | 2          | 2                | 8
+  octavo          | 4             | 2          | 3                | 16
 }
 
 pub type Side = front | back
@@ -23,10 +23,10 @@ pub type Fold = right_over_left | left_over_right | top_down | bottom_up
 // A page's place on a sheet. Columns and rows count from the top left of the side that's in view.
 pub data Panel { side: Side, column: Size, row: Size }
 
-pub fn Scheme.has(self, panel: Panel) -> Bool { panel.column < @columns and panel.row < @rows }
+pub fn Folding.has(self, panel: Panel) -> Bool { panel.column < @columns and panel.row < @rows }
 
 // Folds are numbered from 1, in the order that they're made.
-pub fn Scheme.fold(self, turn: Turn, number: Int) -> Fold {
+pub fn Folding.fold(self, turn: Turn, number: Int) -> Fold {
   require 1 <= number <= @fold_count
 
   match (self, number) {
@@ -36,7 +36,7 @@ pub fn Scheme.fold(self, turn: Turn, number: Int) -> Fold {
 }
 
 // The traditional layouts, which printers call the outer and the inner forme.
-table forme_row(scheme: Scheme, turn: Turn, side: Side, row: Size) -> [Int] {
+table forme_row(folding: Folding, turn: Turn, side: Side, row: Size) -> [Int] {
   :folio  | _         | :front | _ => [4, 1]
   :folio  | :sideways | :back  | _ => [2, 3]
   :folio  | :tumble   | :back  | _ => [3, 2]
@@ -54,7 +54,7 @@ table forme_row(scheme: Scheme, turn: Turn, side: Side, row: Size) -> [Int] {
   :octavo | :tumble   | :back  | _ => [6, 11, 10, 7]
 }
 
-pub fn Scheme.page_at(self, turn: Turn, panel: Panel) -> Int {
+pub fn Folding.page_at(self, turn: Turn, panel: Panel) -> Int {
   require @has(panel)
   claim 1 <= result <= @pages_per_sheet
   claim result == paper.place_in_folded_sheet(self, turn, panel)
@@ -62,7 +62,7 @@ pub fn Scheme.page_at(self, turn: Turn, panel: Panel) -> Int {
   forme_row(self, turn, panel.side, panel.row)[panel.column]
 }
 
-pub fn Scheme.head_at(self, turn: Turn, panel: Panel) -> Head {
+pub fn Folding.head_at(self, turn: Turn, panel: Panel) -> Head {
   require @has(panel)
   claim paper.ends_upright(self, turn, panel, result)
 
@@ -73,7 +73,7 @@ pub fn Scheme.head_at(self, turn: Turn, panel: Panel) -> Head {
   }
 }
 
-pub fn Scheme.panel_of(self, turn: Turn, page: Int) -> Panel {
+pub fn Folding.panel_of(self, turn: Turn, page: Int) -> Panel {
   require 1 <= page <= @pages_per_sheet
   claim @has(result) and @page_at(turn, result) == page
 
@@ -89,7 +89,7 @@ pub fn Scheme.panel_of(self, turn: Turn, page: Int) -> Panel {
 }
 
 // Returns the panel on the other side of the same piece of paper.
-pub fn Scheme.behind(self, turn: Turn, panel: Panel) -> Panel {
+pub fn Folding.behind(self, turn: Turn, panel: Panel) -> Panel {
   require @has(panel)
   claim @has(result) and paper.are_back_to_back(self, turn, panel, result)
 
@@ -104,7 +104,7 @@ pub fn Scheme.behind(self, turn: Turn, panel: Panel) -> Panel {
 }
 
 // Returns the number of the fold that runs down the left edge of this column, on either side.
-pub fn Scheme.fold_left_of(self, column: Size) -> Int {
+pub fn Folding.fold_left_of(self, column: Size) -> Int {
   require 1 <= column < @columns
   claim every turn: Turn, side: Side {
     every row in 0..@rows {
@@ -122,7 +122,7 @@ pub fn Scheme.fold_left_of(self, column: Size) -> Int {
 }
 
 // Returns the number of the fold that runs along the top of this row, on either side.
-pub fn Scheme.fold_above(self, row: Size) -> Int {
+pub fn Folding.fold_above(self, row: Size) -> Int {
   require 1 <= row < @rows
   claim every turn: Turn, side: Side {
     every column in 0..@columns {
@@ -141,7 +141,7 @@ pub fn Scheme.fold_above(self, row: Size) -> Int {
 
 // Returns a page that this fold carries over, and the page that it lands on, for the binder to
 // check.
-pub fn Scheme.pages_meeting_at(self, number: Int) -> (Int, Int) {
+pub fn Folding.pages_meeting_at(self, number: Int) -> (Int, Int) {
   require 1 <= number <= @fold_count
   claim 1 <= result.0 <= @pages_per_sheet and 1 <= result.1 <= @pages_per_sheet
   claim every turn: Turn {

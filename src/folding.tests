@@ -1,5 +1,5 @@
 test "page five of an octavo is upside down, with page six behind it" {
-  octavo = Scheme.octavo
+  octavo = Folding.octavo
   five = octavo.panel_of(:sideways, 5)
   expect five == Panel { side: :front, column: 0, row: 0 }
     and octavo.head_at(:sideways, five) == :down
@@ -8,14 +8,14 @@ test "page five of an octavo is upside down, with page six behind it" {
 }
 
 test "tumbled, page six is upright at the bottom left, behind page five" {
-  octavo = Scheme.octavo
+  octavo = Folding.octavo
   six = octavo.behind(:tumble, octavo.panel_of(:tumble, 5))
   expect six == Panel { side: :back, column: 0, row: 1 }
   expect octavo.page_at(:tumble, six) == 6 and octavo.head_at(:tumble, six) == :up
 }
 
 test "a tumbled back is the sideways back, spun halfway around" {
-  folding = each(Scheme.all)
+  folding = each(Folding.all)
   panel = Panel { side: :back, column: each(0..folding.columns), row: each(0..folding.rows) }
   spun = Panel {
     ..panel,
@@ -28,7 +28,7 @@ test "a tumbled back is the sideways back, spun halfway around" {
 }
 
 test "every page of a sheet has a panel, and the first is upright at the front's bottom right" {
-  folding = each(Scheme.all)
+  folding = each(Folding.all)
   turn = each(Turn.all)
   for page in 1..=folding.pages_per_sheet {
     expect folding.page_at(turn, folding.panel_of(turn, page)) == page
@@ -40,8 +40,8 @@ test "every page of a sheet has a panel, and the first is upright at the front's
 }
 
 test "the creases are numbered in the order that they're folded" {
-  expect Scheme.folio.fold_left_of(1) == 1
-  expect Scheme.quarto.fold_above(1) == 1 and Scheme.quarto.fold_left_of(1) == 2
-  expect [1, 2, 3].map(column => Scheme.octavo.fold_left_of(column)) == [3, 1, 3]
-  expect Scheme.octavo.fold_above(1) == 2
+  expect Folding.folio.fold_left_of(1) == 1
+  expect Folding.quarto.fold_above(1) == 1 and Folding.quarto.fold_left_of(1) == 2
+  expect [1, 2, 3].map(column => Folding.octavo.fold_left_of(column)) == [3, 1, 3]
+  expect Folding.octavo.fold_above(1) == 2
 }
