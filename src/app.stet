@@ -1,8 +1,10 @@
-// What the binder is looking at, and the ways to move around. This knows nothing about the screen.
-import ./book { Book, Count, Makeup, Sheet, max_count }
+// What the binder is looking at, and the ways to move around and to change the layout. This knows
+// nothing about the screen.
+import ./book { Book, Makeup, Sheet, max_count }
 import ./folding { Folding, Turn }
-import ./nesting { Sizes, max_sizes }
+import ./nesting { Sizes }
 import ./paper
+import ./parsing { Refusal, parse_count, parse_sizes }
 
 pub type Question = page_count | nesting | page_to_find
 
@@ -152,7 +154,8 @@ pub fn App.next_folding(edit self) {
 
 fn App.set_nesting(edit self, sizes: Sizes) { @change_layout(Book { ..@layout, sizes }) }
 
-pub fn App.nest_more(edit self, extra: Int) {
+// Adds `extra`, which may be negative, to every size. Does nothing if one would go out of range.
+pub fn App.step_sizes(edit self, extra: Int) {
   require -max_count <= extra <= max_count
   claim never panics
   claim keeps_place(old self, self)
@@ -199,8 +202,6 @@ pub fn App.submit_answer(edit self) {
   }
 }
 
-pub data Refusal { reason: Text }
-
 fn App.accept(edit self, question: Question, answer: Str) {
   match question {
     :page_count => @change_layout(Book { ..@layout, pages: parse_count(answer) })
@@ -209,28 +210,4 @@ fn App.accept(edit self, question: Question, answer: Str) {
       fail Refusal { reason: "The pages run from 1 to {@layout.last_page()}." }
     }
   }
-}
-
-// Reads one size, or several with commas between them.
-pub fn parse_sizes(answer: Str) -> Sizes {
-  parts = answer.split(',').list()
-  var sizes = List<Count>()
-  for at, part in parts {
-    size = parse_count(part.trim()) catch refusal {
-      if parts.size == 1 { fail refusal }
-      fail Refusal { reason: "Size {at + 1} of {parts.size}: {refusal.reason}" }
-    }
-
-    sizes.push(size)
-  }
-
-  Sizes.of(sizes) else fail Refusal { reason: "Type at most {max_sizes} sizes." }
-}
-
-fn parse_count(answer: Str) -> Count {
-  if answer.to_int() is some(number) and Count.of(number) is some(count) { return count }
-
-  is_number = not answer.is_empty() and answer.bytes.all(byte => byte.is_digit())
-  if is_number and answer.to_int() != 0 { fail Refusal { reason: "That's too many to count." } }
-  fail Refusal { reason: "Type a whole number, 1 or more." }
 }

@@ -59,8 +59,8 @@ fn handle_command(edit state: App) {
   if ui.is_pressed(:char('p')) { state.ask(:page_count) }
   if ui.is_pressed(:char('n')) { state.ask(:nesting) }
   if ui.is_pressed(:char('f')) { state.next_folding() }
-  if ui.is_pressed(:char('+')) or ui.is_pressed(:char('=')) { state.nest_more(1) }
-  if ui.is_pressed(:char('-')) { state.nest_more(-1) }
+  if ui.is_pressed(:char('+')) or ui.is_pressed(:char('=')) { state.step_sizes(1) }
+  if ui.is_pressed(:char('-')) { state.step_sizes(-1) }
   if ui.is_pressed(:char('t')) { state.toggle_makeup(:thin) }
   if ui.is_pressed(:char('e')) { state.toggle_makeup(:even) }
   if ui.is_pressed(:char('v')) { state.toggle_turn() }

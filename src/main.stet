@@ -8,9 +8,10 @@ import system
 import tasks
 import terminal
 import extra/term_ui as ui
-import ./app { App, SaveOutcome, parse_sizes }
+import ./app { App, SaveOutcome }
 import ./book { Book, Count }
 import ./folding { Folding }
+import ./parsing { parse_sizes }
 import ./saving
 import ./screen_words
 import ./view
