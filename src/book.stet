@@ -184,6 +184,27 @@ pub fn Book.is_blank(self, page: Int) -> Bool {
   page > @pages
 }
 
+spec fn has_blank(book: Book, sheet: Sheet) -> Bool {
+  any own_page in 1..=book.folding.pages_per_sheet { sheet.book_page(own_page) > book.pages }
+}
+
+// Returns the first and the last of the sheets that have blanks, or none if there are no blanks.
+pub fn Book.sheets_with_blanks(self) -> (Int, Int)? {
+  claim never panics
+  claim (result is none) == (@blank_count() == 0)
+  claim if result is some((first, last)) { 0 <= first <= last < @sheet_count() }
+  claim if result is some((first, last)) {
+    every index in 0..@sheet_count() { (first <= index <= last) == has_blank(self, @sheet(index)) }
+  }
+
+  if @blank_count() == 0 { return none }
+
+  // Blanks fill the last gathering from its back, half a sheet at a time, working inward.
+  innermost = @sheet(@sheet_count() - 1)
+  reached = min(@blank_count().ceil_div(@folding.pages_per_sheet / 2), innermost.gathering_size())
+  (innermost.first_in_gathering(), innermost.first_in_gathering() + reached - 1)
+}
+
 pub fn Book.has(self, place: Place) -> Bool {
   0 <= place.sheet < @sheet_count() and @folding.has(place.panel)
 }
@@ -266,7 +287,7 @@ pub fn Book.locate(self, page: Int) -> Place {
   }
 
   sheet = neighbor.first_in_gathering() + outer_sheets
-  proof plan_has_the_right_sheets(self, neighbor.gathering, sheet)
+  proof sheets_nest_in_order(self, neighbor.gathering, sheet)
   Place { sheet, panel: @folding.panel_of(@turn, own_page) }
 }
 
@@ -279,6 +300,20 @@ pub fn Book.behind(self, place: Place) -> Place {
   claim @page_at(result) == @page_at(place) + if @page_at(place) % 2 == 1 { 1 } else { -1 }
 
   Place { sheet: place.sheet, panel: @folding.behind(@turn, place.panel) }
+}
+
+// A gathering has exactly the sheets from its start to the next one's, each inside the one before.
+proof fn sheets_nest_in_order(book: Book, gathering: Int, index: Int) {
+  require 0 <= gathering < book.gathering_count(), 0 <= index < book.sheet_count()
+
+  spec first = book.sheets_before(gathering)
+  spec size = book.gathering_size(gathering)
+  spec sheet = book.sheet(index)
+  claim 0 <= first < first + size <= book.sheet_count()
+  claim (sheet.gathering == gathering) == (first <= index < first + size)
+  claim if sheet.gathering == gathering {
+    sheet.outer_sheets == index - first and sheet.outer_sheets + 1 + sheet.inner_sheets == size
+  }
 }
 
 pub proof fn no_page_is_printed_twice(book: Book, a: Place, b: Place) {
@@ -313,9 +348,9 @@ pub proof fn each_sheet_follows_on(book: Book, index: Int) {
       and sheet.book_page(1) == book.sheet(before.first_in_gathering()).book_page(whole) + 1
   }
 
-  plan_has_the_right_sheets(book, sheet.gathering, index - 1)
-  plan_has_the_right_sheets(book, before.gathering, index)
-  plan_has_the_right_sheets(book, before.gathering, before.first_in_gathering())
+  sheets_nest_in_order(book, sheet.gathering, index - 1)
+  sheets_nest_in_order(book, before.gathering, index)
+  sheets_nest_in_order(book, before.gathering, before.first_in_gathering())
 
   spec outermost = book.sheet(before.first_in_gathering())
   prove outermost.outer_sheets == 0 and outermost.gathering_size() == before.gathering_size()
@@ -404,25 +439,4 @@ pub proof fn plan_has_the_right_blanks(book: Book, gathering: Int, page: Int) {
   claim if row.first_page <= page <= row.last_page {
     book.is_blank(page) == (page > row.last_page - row.blanks)
   }
-}
-
-spec fn has_blank(book: Book, sheet: Sheet) -> Bool {
-  any own_page in 1..=book.folding.pages_per_sheet { sheet.book_page(own_page) > book.pages }
-}
-
-// Returns the first and the last of the sheets that have blanks, or none if there are no blanks.
-pub fn Book.sheets_with_blanks(self) -> (Int, Int)? {
-  claim never panics
-  claim (result is none) == (@blank_count() == 0)
-  claim if result is some((first, last)) { 0 <= first <= last < @sheet_count() }
-  claim if result is some((first, last)) {
-    every index in 0..@sheet_count() { (first <= index <= last) == has_blank(self, @sheet(index)) }
-  }
-
-  if @blank_count() == 0 { return none }
-
-  // Blanks fill the last gathering from its back, half a sheet at a time, working inward.
-  innermost = @sheet(@sheet_count() - 1)
-  reached = min(@blank_count().ceil_div(@folding.pages_per_sheet / 2), innermost.gathering_size())
-  (innermost.first_in_gathering(), innermost.first_in_gathering() + reached - 1)
 }
