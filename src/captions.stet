@@ -5,6 +5,7 @@ import ./book { Book, Sheet }
 import ./diagram { corner_mark }
 import ./folding { Fold, Turn }
 import ./nesting
+import ./numbers { named_range }
 
 const label_width = 7
 
@@ -22,6 +23,7 @@ fn real_sizes(layout: Book) -> Text {
   } else if layout.makeup is :thin and nesting.only_size(layout.sizes) is not none {
     "{usual}, {thinnest} in the last"
   } else {
+    // Unlike in `numbers.range`, large sizes have commas, to match the rest of the title.
     "{thinnest.with_commas()}–{usual}"
   }
 }
@@ -30,7 +32,7 @@ pub fn sheet_title(layout: Book, sheet: Sheet) -> Text {
   (first, last) = sheet.gathering_pages()
   number = "Sheet {sheet.index + 1} of {layout.sheet_count()}"
   gathering = "gathering {sheet.gathering + 1} of {layout.gathering_count()}"
-  title = "{number} · {gathering} ({span("page", first, last)})"
+  title = "{number} · {gathering} ({named_range("page", first, last)})"
   match (sheet.outer_sheets, sheet.inner_sheets) {
     (0, 0) => title
     (0, _) => "{title} · outermost"
@@ -104,17 +106,13 @@ pub fn blanks(layout: Book) -> List<Run> {
   (first, last) =
     layout.sheets_with_blanks() else return labeled("Blanks", Style { bold: true }, "none.")
 
-  pages = span("page", layout.pages + 1, layout.last_page())
-  sheets = span("sheet", first + 1, last + 1)
+  pages = named_range("page", layout.pages + 1, layout.last_page())
+  sheets = named_range("sheet", first + 1, last + 1)
   labeled("Blanks", diagram.blank_style, "{layout.blank_count()} at the end: {pages}, {sheets}.")
 }
 
 fn labeled(label: Str, style: Style, text: Str) -> List<Run> {
   [Run { text: label.pad_end(label_width), style }, Run { text }]
-}
-
-fn span(noun: Str, first: Int, last: Int) -> Text {
-  if first == last { "{noun} {first}" } else { "{noun}s {first}–{last}" }
 }
 
 pub fn plain(line: [Run]) -> Text { line.map(run => run.text).join("") }

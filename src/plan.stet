@@ -1,5 +1,7 @@
-// The plan of a book's gatherings, with a row for each. The screen and the saved text share it.
+// The plan of a book's gatherings, with a row for each. The screen and the saved text share its
+// totals and its table. Only a cramped screen has a row in words.
 import ./book { Book, Gathering }
+import ./numbers { counted, named_range, range }
 
 const headings: List<Text> = ["Gathering", "Size", "Sheets", "Pages", "Middle", "Blanks"]
 const column_gap = "  "
@@ -8,13 +10,6 @@ pub fn totals(layout: Book) -> Text {
   gatherings = counted(layout.gathering_count(), "gathering")
   sheets = counted(layout.sheet_count(), "sheet")
   "Plan: {gatherings} · {sheets} · {counted(layout.blank_count(), "blank")}"
-}
-
-// Unlike `with_noun` this puts no commas in a number, since here they go between numbers.
-table counted(count: Int, noun: Str) -> Text {
-  0 | _ => "no {noun}s"
-  1 | _ => "1 {noun}"
-  _ | _ => "{count} {noun}s"
 }
 
 // The columns suit every row of the book, so they don't shift as it scrolls.
@@ -45,21 +40,20 @@ fn cells(gathering: Gathering) -> List<Text> {
     "{gathering.index + 1}",
     "{gathering.size}",
     sheet_numbers(gathering),
-    "{gathering.first_page}–{gathering.last_page}",
+    range(gathering.first_page, gathering.last_page),
     "{gathering.middle.0}, {gathering.middle.1}",
     if gathering.blanks == 0 { "" } else { "{gathering.blanks}" },
   ]
 }
 
 fn sheet_numbers(gathering: Gathering) -> Text {
-  first = gathering.first_sheet + 1
-  if gathering.size == 1 { "{first}" } else { "{first}–{gathering.first_sheet + gathering.size}" }
+  range(gathering.first_sheet + 1, gathering.first_sheet + gathering.size)
 }
 
 // Says all that a row of the table does, and needs no headings.
 pub fn in_words(gathering: Gathering) -> Text {
   sheets = "{counted(gathering.size, "sheet")} ({sheet_numbers(gathering)})"
-  pages = "pages {gathering.first_page}–{gathering.last_page}"
+  pages = named_range("page", gathering.first_page, gathering.last_page)
   middle = "middle {gathering.middle.0} and {gathering.middle.1}"
   text = "Gathering {gathering.index + 1}: {sheets}, {pages}, {middle}"
   if gathering.blanks == 0 { text } else { "{text}, {counted(gathering.blanks, "blank")}" }
