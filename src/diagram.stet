@@ -34,6 +34,10 @@ pub fn page_shaped_panel(layout: Book, height: Int) -> PanelSize {
   PanelSize { width: max(smallest_panel(layout).width, height * 3 / 4 * 2 + 1), height }
 }
 
+// This undoes `page_shaped_panel`, which gives three columns to every two rows. The extra row makes
+// up for rounding down, so that a page of this height uses all of the width.
+fn page_shaped_height(width: Int) -> Int { width * 2 / 3 + 1 }
+
 // Returns the panel size that best fills this room, or none if even the smallest is too large.
 pub fn fit(layout: Book, columns: Size, rows: Size) -> PanelSize? {
   claim never panics
@@ -49,12 +53,14 @@ pub fn fit(layout: Book, columns: Size, rows: Size) -> PanelSize? {
       total_width(layout.folding, least) > columns or total_height(layout.folding, least) > rows
   }
 
-  smallest = smallest_panel(layout)
+  // These solve `total_width` and `total_height` for the size of a panel.
   widest = ((columns - gutter_width - 2 * margin) / 2 - 1) / layout.folding.columns - 1
   tallest = (rows - 2) / layout.folding.rows - 1
+  smallest = smallest_panel(layout)
   if widest < smallest.width or tallest < smallest.height { return none }
 
-  height = min(tallest, widest * 2 / 3 + 1)
+  // In a tall, narrow window a panel stops growing once it has the shape of a page.
+  height = min(tallest, page_shaped_height(widest))
   PanelSize { width: min(widest, page_shaped_panel(layout, height).width), height }
 }
 

@@ -59,5 +59,11 @@ pub fn in_words(gathering: Gathering) -> Text {
   if gathering.blanks == 0 { text } else { "{text}, {counted(gathering.blanks, "blank")}" }
 }
 
-// No part of `in_words` that has to stay on one line is wider. A number may have three marks on it.
-pub fn longest_word(layout: Book) -> Int { max("Gathering".size, "{layout.last_page()}".size + 3) }
+// A range can wrap after its dash, so the most that clings to a number is what's around a lone
+// sheet's, as in "1 sheet (12), pages…".
+const marks_on_a_number = "(),".size
+
+// No part of `in_words` that has to stay on one line is wider. No number is above the last page's.
+pub fn longest_word(layout: Book) -> Int {
+  max("Gathering".size, "{layout.last_page()}".size + marks_on_a_number)
+}

@@ -19,11 +19,15 @@ type Form = in_table(Table) | in_words(width: Int)
 // Returns none unless there's room for the marked row, and to say if any others are left out.
 pub fn draw(layout: Book, marked: Int, columns: Int, rows: Int) -> Lines? {
   grid = Table.new(layout)
-  spare = columns - no_mark.size - grid.width()
-  if spare >= 0
-      and draw_rows(layout, marked, :in_table(grid), columns - spare, rows - 1) is some(lines) {
+  table_width = no_mark.size + grid.width()
+
+  // The table is centered. The notice about more rows is indented along with it, so that wraps to
+  // the table's width and not the window's.
+  if table_width <= columns
+      and draw_rows(layout, marked, :in_table(grid), table_width, rows - 1) is some(lines) {
     heading = Run { text: "{no_mark}{grid.heading()}", style: Style { bold: true } }
-    return ([[heading]] + lines).map(line => [Run { text: " ".repeat(spare / 2) }] + line)
+    indent = (columns - table_width) / 2
+    return ([[heading]] + lines).map(line => [Run { text: " ".repeat(indent) }] + line)
   }
 
   // A number that was broken over two lines could be misread.
