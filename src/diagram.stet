@@ -47,11 +47,9 @@ pub fn fit(layout: Book, columns: Size, rows: Size) -> PanelSize? {
 
   // A sheet is refused only if it has to be, and its panels always have room for their words.
   spec least = smallest_panel(layout)
-  claim match result {
-    some(panel) => panel.width >= least.width and panel.height >= least.height
-    none =>
-      total_width(layout.folding, least) > columns or total_height(layout.folding, least) > rows
-  }
+  claim (result is none)
+    == (total_width(layout.folding, least) > columns or total_height(layout.folding, least) > rows)
+  claim if result is some(panel) { panel.width >= least.width and panel.height >= least.height }
 
   // These solve `total_width` and `total_height` for the size of a panel.
   widest = ((columns - gutter_width - 2 * margin) / 2 - 1) / layout.folding.columns - 1

@@ -43,18 +43,3 @@ test "panels widen for long page numbers" {
     " └─────────────────┘           └─────────────────┘",
   ]
 }
-
-test "a sheet is refused only if its smallest drawing has no room" (
-  layout: Book,
-  columns: u8,
-  rows: u8,
-) {
-  smallest = smallest_panel(layout)
-  has_room = total_width(layout.folding, smallest) <= columns
-    and total_height(layout.folding, smallest) <= rows
-  panel = fit(layout, Size(columns), Size(rows))
-  expect (panel is not none) == has_room
-  if panel is some(size) {
-    expect size.width >= smallest.width and size.height >= smallest.height
-  }
-}
