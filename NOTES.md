@@ -25,9 +25,7 @@ None.
 - Each sheet is folded by itself, and then they're nested. Folding a pile at once gives another order.
 - Folding starts from the BACK as it's drawn. So a tumbled sheet is folded left over right and bottom
   over top, and never has to be spun around first.
-- The last gathering is full until the binder asks for a thin one or evens the book out.
-- Blanks all go after the last page. They're numbered on from it, so that the steps and g can name them.
-- The program starts with octavo, one sheet to a gathering, turned sideways.
+- Blanks are numbered on from the last page, so that the steps and g can name them.
 - Page counts and sizes run from 1 to 10^16. The top is only there to keep the arithmetic in range.
 
 ### Changing the layout

@@ -187,6 +187,19 @@ test "a plan in words becomes a table when the terminal is widened" {
   expect wide.contains("Gathering  Size") and reading.plan_in(wide).marked.number == 3
 }
 
+test "README.md's example finds page 5, and saves the book with each turn" {
+  run_as_written()
+  Env.arguments = ["70", "--folding", "quarto", "--nest", "2"]
+  screen = reading.read_screen(screen_left_by(["g5\r"]))
+  expect screen.sheet.front.summary() == "9↓ 8↓ / 12↑ 5↑"
+  expect screen.sheet.back.summary() == "7↓ 10↓ / 6↑ 11↑"
+  expect screen.footer.starts_with("Page 5 is on the FRONT, backed by 6. Both are upright.")
+
+  shown = reading.plan_in(screen_left_by(["g5\r", "s", "v", "s", "o"]))
+  expect shown.totals == "Plan: 5 gatherings · 10 sheets · 10 blanks" and shown.marked.number == 1
+  expect io.list_names(".") == ["70pp-quarto-nest2-tumble.txt", "70pp-quarto-nest2.txt"]
+}
+
 test "s saves the layout that's on the screen" {
   run_as_written()
   type_keys(["20\rf", "s", "q"])
